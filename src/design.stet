@@ -1,0 +1,43 @@
+// What can be chosen about a plane and its throw.
+
+// A plane is folded from one sheet of A4, and these ranges keep every design foldable. The clip's
+// position is measured back from the nose.
+pub table Feature | label: Str       | unit: Str | low: F64 | high: F64 | is_whole: Bool {
+  nose_folds      | "nose folds"     | ""        | 0.0      | 6.0       | true
+  fold_depth      | "fold depth"     | "mm"      | 8.0      | 28.0      | false
+  corner_folds    | "corner folds"   | "%"       | 0.0      | 95.0      | false
+  keel_depth      | "keel depth"     | "mm"      | 5.0      | 45.0      | false
+  winglet_height  | "winglet height" | "mm"      | 0.0      | 30.0      | false
+  dihedral        | "dihedral"       | "deg"     | 0.0      | 40.0      | false
+  nose_droop      | "nose droop"     | "deg"     | 0.0      | 15.0      | false
+  elevator_depth  | "elevator depth" | "mm"      | 5.0      | 40.0      | false
+  elevator_angle  | "elevator angle" | "deg"     | -5.0     | 40.0      | false
+  clip_mass       | "paper clip"     | "g"       | 0.0      | 3.0       | false
+  clip_position   | "clip position"  | "%"       | 0.0      | 100.0     | false
+  throw_angle     | "throw angle"    | "deg"     | -10.0    | 60.0      | false
+}
+
+pub const feature_count = 12
+
+// One number for each feature, in the table's order.
+pub type Values = [F64; feature_count]
+
+// A plane that can really be folded: each feature allows its value.
+pub type Design { pub readonly values: Values }
+
+pub fn Feature.allows(self, value: F64) -> Bool {
+  @low <= value <= @high and (not @is_whole or value == value.round())
+}
+
+// Returns the foldable design that's closest to these values.
+pub fn Design.nearest(wanted: Values) -> Design {
+  var values = copy wanted
+  for i, feature in Feature.all {
+    in_range = wanted[i].clamp(feature.low, feature.high)
+    values[i] = if feature.is_whole { in_range.round() } else { in_range }
+  }
+
+  Design { values }
+}
+
+pub fn Design.get(self, feature: Feature) -> F64 { @values[Int(feature)] }

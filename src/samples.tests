@@ -1,0 +1,25 @@
+// Designs for other modules' tests.
+import ./design { Design, Feature, feature_count }
+
+// A good plane, which climbs steeply, levels off and glides.
+pub fn glider() -> Design {
+  Design.nearest([2.0, 11.6, 95.0, 25.7, 30.0, 20.8, 15.0, 28.7, 7.0, 0.0, 55.0, 50.0])
+}
+
+pub fn altered(original: Design, feature: Feature, value: F64) -> Design {
+  var values = copy original.values
+  values[Int(feature)] = value
+  Design.nearest(values)
+}
+
+// Each dial sets one feature, from its lowest value at 0 to its highest at 255.
+pub type Dials = [u8; feature_count]
+
+pub fn dialed(dials: Dials) -> Design {
+  var values = [0.0; feature_count]
+  for i, feature in Feature.all {
+    values[i] = feature.low + (feature.high - feature.low) * F64(dials[i]) / 255.0
+  }
+
+  Design.nearest(values)
+}
