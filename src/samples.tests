@@ -1,5 +1,6 @@
 // Designs for other modules' tests.
 import ./design { Design, Feature, feature_count }
+import ./flight { Plane }
 
 // A good plane, which climbs steeply, levels off and glides.
 pub fn glider() -> Design {
@@ -22,4 +23,25 @@ pub fn dialed(dials: Dials) -> Design {
   }
 
   Design.nearest(values)
+}
+
+// Ways to spoil a plane so that its flight blows up. No foldable design is known to do these.
+pub type Defect =
+  | not_a_number
+  | infinite_lift
+  | too_stiff_for_the_step
+  | negative_drag
+  | never_lands
+
+pub fn spoiled(defect: Defect) -> Plane {
+  var plane = Plane.thrown(glider())
+  match defect {
+    :not_a_number => plane.frame.stability = F32.nan()
+    :infinite_lift => plane.frame.lift_slope = F32.infinity()
+    :too_stiff_for_the_step => plane.frame.moment_scale = 1e5
+    :negative_drag => plane.frame.base_drag = -0.01
+    :never_lands => plane.motion.height = 1000.0
+  }
+
+  plane
 }
