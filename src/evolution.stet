@@ -1,0 +1,117 @@
+// A separable evolution strategy. Each generation tries random changes to one design, moves it
+// toward those that flew best, and widens or narrows the search for each feature.
+import random
+import ./design { Design, Feature, Values, feature_count }
+import ./flight { Plane, Score }
+import ./ranking { Report }
+
+// A feature's spread starts at this share of its range, and never grows past it.
+const widest_spread = 0.2
+const spread_learning_rate = 0.1
+
+// The best design so far. Generation 0 is the ancestor that the seed chose.
+pub data Champion { design: Design, score: Score, generation: Size }
+
+// One worker's copy of the search. `generation` counts those that are finished.
+pub type Replica {
+  seed: u64,
+  pub readonly generation: Size,
+  centre: Values,
+  spread: Values,
+  pub readonly champion: Champion,
+}
+
+pub fn Replica.new(seed: u64) -> Replica {
+  var rng = generator(seed, 0, 0), centre = [0.0; feature_count], spread = [0.0; feature_count]
+  for i, feature in Feature.all {
+    centre[i] = feature.low + rng.float() * (feature.high - feature.low)
+    spread[i] = widest_spread * (feature.high - feature.low)
+  }
+
+  ancestor = Design.nearest(centre)
+  score = flight.fly(Plane.thrown(ancestor)).score
+  champion = Champion { design: ancestor, score, generation: 0 }
+  Replica { seed, generation: 0, centre, spread, champion }
+}
+
+// Returns the design that has this trial number in the coming generation.
+pub fn Replica.trial_design(self, trial: Size) -> Design {
+  change = perturbation(@seed, @generation + 1, trial)
+  var values = copy @centre
+  for i in 0..feature_count { values[i] += @spread[i] * change[i] }
+  Design.nearest(values)
+}
+
+// Returns the search after the coming generation, given all of its reports in any order.
+pub fn Replica.learned(self, reports: [Report]) -> Replica {
+  @learned_from_ranking(ranking.rank(reports))
+}
+
+fn Replica.learned_from_ranking(self, ranked: [Report]) -> Replica {
+  (shift, widening) = @weighted_sums(ranked)
+  var centre = @centre, spread = @spread
+  for i, feature in Feature.all {
+    centre[i] = (@centre[i] + @spread[i] * shift[i]).clamp(feature.low, feature.high)
+    spread[i] = min(
+      @spread[i] * (1.0 + spread_learning_rate * widening[i]),
+      widest_spread * (feature.high - feature.low),
+    )
+  }
+
+  Replica {
+    seed: @seed,
+    generation: @generation + 1,
+    centre,
+    spread,
+    champion: @champion_after(ranked),
+  }
+}
+
+// Adds up the best quarter's perturbations, and how far their squares are above the average of 1.
+// The weights fall evenly with rank, and total 1. A sum of floats depends on its order, so this has
+// to go by rank, and can't be shared out among the workers.
+fn Replica.weighted_sums(self, ranked: [Report]) -> (Values, Values) {
+  parents = ranked.size.ceil_div(4)
+  var shift = [0.0; feature_count], widening = [0.0; feature_count]
+  for place, report in ranked[..parents] {
+    if report.score is :blew_up { break }  // So did all the rest, and they have nothing to teach.
+    weight = 2.0 * F64(parents - place) / (F64(parents) * F64(parents + 1))
+    change = perturbation(@seed, @generation + 1, report.trial)
+    for i in 0..feature_count {
+      shift[i] += weight * change[i]
+      widening[i] += weight * (change[i] * change[i] - 1.0)
+    }
+  }
+
+  (shift, widening)
+}
+
+// A champion keeps its title in a tie.
+fn Replica.champion_after(self, ranked: [Report]) -> Champion {
+  if ranked.first() is some(best) and ranking.beats(best.score, @champion.score) {
+    Champion { design: @trial_design(best.trial), score: best.score, generation: @generation + 1 }
+  } else {
+    @champion
+  }
+}
+
+// Returns a bell-shaped number for each feature, with a mean of 0 and a variance of 1. Each is the
+// sum of four 16-bit numbers, since the last bits of the library's `normal` may change.
+fn perturbation(seed: u64, generation: Size, trial: Size) -> Values {
+  mean = 131_070.0
+  deviation = 37_837.227
+  var rng = generator(seed, generation, trial), change = [0.0; feature_count]
+  for edit value in change {
+    bits = rng.next()
+    sum = (bits & 0xffff) + ((bits >> 16) & 0xffff) + ((bits >> 32) & 0xffff) + (bits >> 48)
+    value = (F64(sum) - mean) / deviation
+  }
+
+  change
+}
+
+// Each trial has a generator of its own, so any worker can make it again without being sent it.
+fn generator(seed: u64, generation: Size, trial: Size) -> random.Rng {
+  var generations = random.stream(seed, generation)
+  random.stream(generations.next(), trial)
+}
