@@ -1,0 +1,11 @@
+import ./samples { altered, glider }
+
+expect distance(:landed(71_050)) == "71.050 m"
+expect distance(:landed(-7)) == "-0.007 m"
+expect List.filled_by(250, n => n).filter(n => is_milestone(n)) == [1, 2, 5, 10, 20, 50, 100, 200]
+
+test "the fingerprint notices the last bit of any feature" {
+  feature = each(Feature.all.filter(feature => not feature.is_whole))
+  nudged = glider().get(feature).nextafter((feature.low + feature.high) / 2.0)
+  expect fingerprint(altered(glider(), feature, nudged)) != fingerprint(glider())
+}
