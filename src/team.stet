@@ -7,6 +7,7 @@ import parallel
 import ./evolution { Champion, Replica }
 import ./flight { Plane }
 import ./ranking { Report }
+import ./squadron
 
 // The number of flights in each generation.
 pub type Trials = u32 where it >= 1
@@ -48,6 +49,6 @@ fn fly_share(replica: Replica, start: Size, end: Size) -> List<Report> {
   require start <= end
 
   planes = List.filled_by(end - start, i => Plane.thrown(replica.trial_design(start + i)))
-  scores = planes.map(plane => flight.fly(plane).score)
+  scores = squadron.scores(planes)
   List.filled_by(end - start, i => Report { trial: start + i, score: scores[i] })
 }
