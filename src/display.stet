@@ -5,6 +5,7 @@ import sha256
 import ./design { Design, Feature }
 import ./evolution { Champion }
 import ./flight { Score }
+import ./pedigree { Recipe }
 
 type Metres = Decimal(3)
 
@@ -13,6 +14,11 @@ pub fn distance(score: Score) -> Text {
     :landed(millimetres) => "{Metres.units(millimetres)} m"
     :blew_up => "no distance (it blew up)"
   }
+}
+
+pub fn heading(recipe: Recipe) -> Text {
+  generations = Int(recipe.generations).with_noun("generation", "generations")
+  "Seed {recipe.seed}: {generations} of {Int(recipe.trials).with_noun("trial", "trials")}"
 }
 
 // Progress is shown at generations 1, 2, 5, 10, 20, 50 and so on, since it's quickest at first.
@@ -35,9 +41,9 @@ pub fn fingerprint(design: Design) -> Text {
 }
 
 pub fn portrait(champion: Champion) -> Text {
-  heading = "Champion {fingerprint(champion.design)}, born in generation {champion.generation},"
+  title = "Champion {fingerprint(champion.design)}, born in generation {champion.generation},"
     + " flew {distance(champion.score)}"
-  "{heading}\n\n{feature_lines(champion.design).join("\n")}"
+  "{title}\n\n{feature_lines(champion.design).join("\n")}"
 }
 
 fn feature_lines(design: Design) -> List<Text> {

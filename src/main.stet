@@ -1,20 +1,28 @@
-// aeroplane breed SEED
+// aeroplane breed SEED [--save FILE]
+// aeroplane fly FILE
+//
+// It exits with 1 if a saved champion doesn't fly its recorded score, with 2 for a bad command line
+// or a file that can't be read, and with 3 if the champion can't be saved.
 import cli
 import cores
 import io
+import system
 import ./display
+import ./evolution { Champion }
+import ./flight { Plane }
+import ./pedigree { Generations, Pedigree, Recipe }
 import ./team { Team, Trials, Workers }
 
 // Evolves paper aeroplanes in simulated flight.
 type Command =
   | breed(seed: u64, Breed)  // breed a champion, which is the same on any computer
-
-type Generations = u32 where it >= 1
+  | fly(file: cli.File)      // fly a saved champion again, and check its score
 
 data Breed {
   generations: Generations = 200,  // how many generations to breed
-  trials: Trials = 512,  // how many planes fly in each generation
-  workers: Workers?,  // how many workers share the flights (default: one for each core)
+  trials: Trials = 512,            // how many planes fly in each generation
+  workers: Workers?,               // how many workers share the flights, if not one for each core
+  save: cli.File?,                 // where to save the champion
 }
 
 Command is cli.Cli
@@ -23,32 +31,70 @@ Breed is cli.Cli {
   generations as "-g --generations"
   trials as "-t --trials"
   workers as "-w --workers"
+  save as "-s --save"
 }
 
-fn breed(seed: u64, options: Breed) {
+fn breed(seed: u64, options: Breed) -> u8 {
+  recipe = Recipe { seed, generations: options.generations, trials: options.trials }
+  pedigree = evolve(recipe, options.workers else cores.count())
+  Console.print("\n{display.portrait(pedigree.champion)}")
+  if options.save is some(file) {
+    io.save_or_print(file.path(), add => add(pedigree.to_json())) catch e {
+      return report_error(3, "the champion wasn't saved: {e}")
+    }
+  }
+
+  0
+}
+
+// Prints its progress as it goes.
+fn evolve(recipe: Recipe, workers: Workers) -> Pedigree {
   start = Clock.monotonic()
-  var team = Team.new(seed, options.trials, options.workers else cores.count())
-  generations = Int(options.generations).with_noun("generation", "generations")
-  trials = Int(options.trials).with_noun("flight", "flights")
-  Console.print("Seed {seed}: {generations} of {trials}\n")
+  var team = Team.new(recipe.seed, recipe.trials, workers)
+  Console.print("{display.heading(recipe)}\n")
   Console.print(display.progress(0, team.champion().score))
-  for generation in 1..=Int(options.generations) {
+  for generation in 1..=Int(recipe.generations) {
     team.breed_generation()
-    if display.is_milestone(generation) or generation == options.generations {
+    if display.is_milestone(generation) or generation == recipe.generations {
       Console.print(display.progress(generation, team.champion().score))
     }
   }
 
   seconds = (Clock.monotonic() - start).float_seconds()
-  Console.print("\n{display.portrait(team.champion())}")
   io.print_error("Bred by {team.size().with_noun("worker", "workers")} in {seconds.to_fixed(2)} s")
+  Pedigree { recipe, champion: team.champion() }
+}
+
+fn fly(file: cli.File) -> u8 {
+  text = io.read(file.path()) catch e { return report_error(2, "{e}") }
+  pedigree = Pedigree.from_json(text) catch e {
+    return report_error(2, "{file.text()} isn't a saved champion: {e}")
+  }
+
+  recorded = pedigree.champion.score
+  flown = flight.fly(Plane.thrown(pedigree.champion.design)).score
+  Console.print("{display.heading(pedigree.recipe)}\n")
+  Console.print(display.portrait(Champion { ..pedigree.champion, score: flown }))
+  if flown != recorded {
+    return report_error(
+      1,
+      "it flew {display.distance(flown)}, but its record says {display.distance(recorded)}",
+    )
+  }
+
+  Console.print("\nThat matches its recorded score.")
+  0
+}
+
+// Prints the message on standard error, with any control characters escaped, and returns the code.
+fn report_error(exit_code: u8, message: Str) -> u8 {
+  io.report(exit_code, "aeroplane: {system.unquoted_line(message)}")
 }
 
 fn main() -> u8 {
   command = cli.read<Command>("aeroplane") catch e { return cli.report(e) }
   match command {
     :breed(seed, options) => breed(seed, options)
+    :fly(file) => fly(file)
   }
-
-  0
 }

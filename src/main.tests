@@ -1,5 +1,5 @@
 // These tests run the real main on a simulated machine.
-import server/scenarios { run_command }
+import server/scenarios { CommandResult, check_all_or_nothing, read_file, run_command, write_file }
 
 fn with_tool(scene: fn()) { scenarios.run(main, autostart: false, scene) }
 
@@ -27,5 +27,49 @@ test "a bad command line is refused" with scenarios {
       refusal = run_command(arguments)
       expect refusal.exit_code == 2 and refusal.stdout == "" and refusal.stderr != ""
     }
+  })
+}
+
+test "a saved champion flies its recorded score" (seed: u64) with scenarios {
+  with_tool(() => {
+    bred = run_command("breed {seed} -g 2 -t 5 --save champion")
+    flown = run_command("fly champion")
+    portrait = bred.stdout.cut_text("Champion").1 else panic("no champion was printed")
+    expect flown.exit_code == 0
+    expect flown.stdout.ends_with("{portrait}\nThat matches its recorded score.\n")
+  })
+}
+
+test "a record that the plane can't match is exposed" with scenarios {
+  with_tool(() => {
+    expect run_command("breed 7 -g 2 -t 5 --save champion").exit_code == 0
+    var boast = Pedigree.from_json(read_file("champion") else panic("it wasn't saved"))
+    earned = display.distance(boast.champion.score)
+    boast.champion.score = :landed(99_000)
+    write_file("boast", boast.to_json())
+    flown = run_command("fly boast")
+    expect flown.exit_code == 1 and not flown.stdout.contains("99.000")
+    expect flown.stderr == "aeroplane: it flew {earned}, but its record says 99.000 m\n"
+  })
+}
+
+test "a file that can't be read or saved is reported" with scenarios {
+  with_tool(() => {
+    expect run_command("fly x")
+      == CommandResult { exit_code: 2, stderr: "aeroplane: \"x\": no such file or folder\n" }
+
+    write_file("empty", "")
+    refusal = run_command("fly empty")
+    expect refusal.exit_code == 2 and refusal.stderr.contains("isn't a saved champion")
+
+    unsaved = run_command("breed 7 -g 1 -t 1 --save nowhere/champion")
+    expect unsaved.exit_code == 3 and unsaved.stdout.contains("Champion")
+  })
+}
+
+test "whatever fails during a save, the file has the old champion or the new one" with scenarios {
+  with_tool(() => {
+    expect run_command("breed 1 -g 1 -t 1 --save champion").exit_code == 0
+    check_all_or_nothing("breed 2 -g 1 -t 1 --save champion", reads: ["fly champion"])
   })
 }

@@ -1,0 +1,45 @@
+import ./evolution { Replica }
+import ./flight { Score }
+import ./samples { glider }
+
+fn saved_glider() -> Text {
+  champion = Champion { design: glider(), score: :landed(70_000), generation: 2 }
+  Pedigree { recipe: Recipe { seed: 1, generations: 3, trials: 4 }, champion }.to_json()
+}
+
+test "a champion reads back to the last bit" (recipe: Recipe, trial: u16, score: Score) {
+  design = Replica.new(recipe.seed).trial_design(trial)
+  original = Pedigree {
+    recipe,
+    champion: Champion { design, score, generation: recipe.generations },
+  }
+
+  reread = Pedigree.from_json(original.to_json())
+  expect reread == original
+  expect reread.champion.design.values.map(x => x.bits()) == design.values.map(x => x.bits())
+}
+
+test "a design that can't be folded is refused" {
+  dihedral = `"dihedral": 20.8,`
+  expect Pedigree.from_json(saved_glider().replace(dihedral, "")) fails BadDesign.missing(:dihedral)
+  expect Pedigree.from_json(
+    saved_glider().replace(dihedral, `"dihedral": 40.1,`)
+  ) fails BadDesign.unfoldable(:dihedral)
+  expect Pedigree.from_json(
+    saved_glider().replace(dihedral, `"dihedral": "NaN",`)
+  ) fails BadDesign.unfoldable(:dihedral)
+  expect Pedigree.from_json(
+    saved_glider().replace(`"nose_folds": 2`, `"nose_folds": 2.5`)
+  ) fails BadDesign.unfoldable(:nose_folds)
+  expect Pedigree.from_json(
+    saved_glider().replace(dihedral, `"engine": 1,`)
+  ) fails BadDesign.unknown_feature("engine")
+}
+
+test "a damaged file is refused, or holds a foldable design" (position: u16, new_byte: u8?) {
+  var text = saved_glider().into_bytes()
+  index = Int(position) % text.size
+  if new_byte is some(byte) { text[index] = byte } else { text.truncate(index) }
+  pedigree = Pedigree.from_json(text) catch _ { return }
+  for feature in Feature.all { expect feature.allows(pedigree.champion.design.get(feature)) }
+}
