@@ -4,8 +4,9 @@ import codec
 import sha256
 import ./design { Design, Feature }
 import ./evolution { Champion }
-import ./flight { Score }
+import ./flight { Flight, Score }
 import ./pedigree { Recipe }
+import ./pictures
 
 type Metres = Decimal(3)
 
@@ -40,16 +41,32 @@ pub fn fingerprint(design: Design) -> Text {
   codec.hex(sha256.sha256(bits)[..8])
 }
 
-pub fn portrait(champion: Champion) -> Text {
-  title = "Champion {fingerprint(champion.design)}, born in generation {champion.generation},"
-    + " flew {distance(champion.score)}"
-  "{title}\n\n{feature_lines(champion.design).join("\n")}"
+// Shows a champion with its flight, whose score is the one that's printed.
+pub fn portrait(champion: Champion, flown: Flight) -> Text {
+  name = "Champion {fingerprint(champion.design)}, born in generation {champion.generation}"
+  var lines: List<Text> = [name, ""]
+  plan = pictures.plan(champion.design)
+  for i, feature in Feature.all {
+    line = "{feature_line(champion.design, feature).pad_end(36)}{plan[i]}"
+    lines.push(line.trim_end())
+  }
+
+  lines.push("")
+  lines.append(flight_lines(flown))
+  lines.join("\n")
 }
 
-fn feature_lines(design: Design) -> List<Text> {
-  Feature.all.map(feature => {
-    value = design.get(feature).to_fixed(if feature.is_whole { 0 } else { 2 })
-    line = "  {feature.label.pad_end(17)} {value.pad_start(7)} {feature.unit}"
-    copy line.trim_end()
-  })
+fn feature_line(design: Design, feature: Feature) -> Text {
+  value = design.get(feature).to_fixed(if feature.is_whole { 0 } else { 2 })
+  "  {feature.label.pad_end(17)} {value.pad_start(7)} {feature.unit}"
+}
+
+fn flight_lines(flown: Flight) -> List<Text> {
+  if flown.score is :blew_up { return ["Its flight blew up, so there's no path to draw."] }
+  seconds = F64(flown.path.size - 1) * flight.step_seconds
+  var peak = 0.0
+  for point in flown.path { peak = max(peak, point.height) }
+  summary = "It flew {distance(flown.score)} in {seconds.to_fixed(1)} s,"
+    + " and reached a height of {peak.to_fixed(1)} m."
+  pictures.chart(flown.path) + ["", summary]
 }

@@ -8,7 +8,6 @@ import cores
 import io
 import system
 import ./display
-import ./evolution { Champion }
 import ./flight { Plane }
 import ./pedigree { Generations, Pedigree, Recipe }
 import ./team { Team, Trials, Workers }
@@ -37,7 +36,9 @@ Breed is cli.Cli {
 fn breed(seed: u64, options: Breed) -> u8 {
   recipe = Recipe { seed, generations: options.generations, trials: options.trials }
   pedigree = evolve(recipe, options.workers else cores.count())
-  Console.print("\n{display.portrait(pedigree.champion)}")
+  flown = flight.fly(Plane.thrown(pedigree.champion.design))
+  if flown.score != pedigree.champion.score { panic("the champion didn't fly its score again") }
+  Console.print("\n{display.portrait(pedigree.champion, flown)}")
   if options.save is some(file) {
     io.save_or_print(file.path(), add => add(pedigree.to_json())) catch e {
       return report_error(3, "the champion wasn't saved: {e}")
@@ -72,17 +73,17 @@ fn fly(file: cli.File) -> u8 {
   }
 
   recorded = pedigree.champion.score
-  flown = flight.fly(Plane.thrown(pedigree.champion.design)).score
+  flown = flight.fly(Plane.thrown(pedigree.champion.design))
   Console.print("{display.heading(pedigree.recipe)}\n")
-  Console.print(display.portrait(Champion { ..pedigree.champion, score: flown }))
-  if flown != recorded {
+  Console.print(display.portrait(pedigree.champion, flown))
+  if flown.score != recorded {
     return report_error(
       1,
-      "it flew {display.distance(flown)}, but its record says {display.distance(recorded)}",
+      "it flew {display.distance(flown.score)}, but its record says {display.distance(recorded)}",
     )
   }
 
-  Console.print("\nThat matches its recorded score.")
+  Console.print("That matches its recorded score.")
   0
 }
 

@@ -36,7 +36,7 @@ test "a saved champion flies its recorded score" (seed: u64) with scenarios {
     flown = run_command("fly champion")
     portrait = bred.stdout.cut_text("Champion").1 else panic("no champion was printed")
     expect flown.exit_code == 0
-    expect flown.stdout.ends_with("{portrait}\nThat matches its recorded score.\n")
+    expect flown.stdout.ends_with("{portrait}That matches its recorded score.\n")
   })
 }
 
