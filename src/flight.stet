@@ -143,9 +143,21 @@ pub data Point { x: F64, height: F64 }
 // The path has the point of release, and then a point for each step.
 pub data Flight { path: List<Point>, score: Score }
 
+// Returns the plane as it will be when its flight is over.
+pub spec fn Plane.at_rest(self) -> Plane {
+  decreases max_steps - Int(@motion.steps)
+
+  if @is_aloft() { @stepped().at_rest() } else { self }
+}
+
 pub fn fly(thrown: Plane) -> Flight {
+  claim result.score == thrown.at_rest().score()
+
   var plane = copy thrown, path: List<Point> = [thrown.position()]
   while plane.is_aloft() {
+    invariant identical(plane.at_rest(), thrown.at_rest())
+    decreases max_steps - Int(plane.motion.steps)
+
     plane = plane.stepped()
     path.push(plane.position())
   }

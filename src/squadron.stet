@@ -14,14 +14,22 @@ type Row = [F32; lanes]
 type Squadron { frames: Airframe<Row>, motions: Motion<Row, [u32; lanes]> }
 
 pub fn scores(planes: [Plane]) -> List<Score> {
-  tested claim result == planes.map(plane => flight.fly(plane).score)
+  // This is the score that `flight.fly` gives.
+  claim result.size == planes.size
+  claim every i in 0..planes.size { result[i] == planes[i].at_rest().score() }
 
   var squadron = Squadron.grounded(), results = List<Score>.filled(planes.size, :blew_up)
 
   // A lane's occupant is the index of its plane, whose result hasn't been filled in yet.
   var occupants: [Size?; lanes] = [none; lanes], launched: Size = 0
   while launched < planes.size or occupants.any(occupant => occupant is not none) {
+    invariant results.size == planes.size and launched <= planes.size
+    invariant is_on_course(planes[..launched], squadron, occupants, results)
+
     for lane in 0..lanes {
+      invariant launched <= planes.size
+      invariant is_on_course(planes[..launched], squadron, occupants, results)
+
       if occupants[lane] is none and launched < planes.size {
         squadron.put(lane, planes[launched])
         occupants[lane] = launched
@@ -31,6 +39,9 @@ pub fn scores(planes: [Plane]) -> List<Score> {
 
     squadron.fly_burst()
     for lane in 0..lanes {
+      invariant results.size == planes.size
+      invariant is_on_course(planes[..launched], squadron, occupants, results)
+
       if occupants[lane] is some(index) and not squadron.plane(lane).is_aloft() {
         results[index] = squadron.plane(lane).score()
         occupants[lane] = none
@@ -41,10 +52,42 @@ pub fn scores(planes: [Plane]) -> List<Score> {
   results
 }
 
+// Each plane that's been launched either has its result, or is in a lane on its way to that result.
+spec fn is_on_course(
+  launched: [Plane],
+  squadron: Squadron,
+  occupants: [Size?; lanes],
+  results: [Score],
+) -> Bool {
+  launched.size <= results.size
+    and every lane in 0..lanes {
+      if occupants[lane] is some(i) {
+        i < launched.size and identical(squadron.plane(lane).at_rest(), launched[i].at_rest())
+      }
+    }
+    and every i in 0..launched.size {
+      results[i] == launched[i].at_rest().score() or any lane in 0..lanes { occupants[lane] == i }
+    }
+}
+
 // A plane that's down doesn't move, so empty lanes need no special care.
 simd fn Squadron.fly_burst(edit self) {
+  claim every k in 0..lanes {
+    identical(@plane(k).at_rest(), (old self).plane(k).at_rest())
+  }
+
   for _ in 0..burst_steps {
-    for lane in 0..lanes { @put_motion(lane, @plane(lane).stepped().motion) }
+    invariant every k in 0..lanes {
+      identical(@plane(k).at_rest(), (old self).plane(k).at_rest())
+    }
+
+    for lane in 0..lanes {
+      invariant every k in 0..lanes {
+        identical(@plane(k).at_rest(), (old self).plane(k).at_rest())
+      }
+
+      @put_motion(lane, @plane(lane).stepped().motion)
+    }
   }
 }
 
