@@ -10,7 +10,7 @@ import system
 import ./display
 import ./flight { Plane }
 import ./pedigree { Generations, Pedigree, Recipe }
-import ./team { Team, Trials, Workers }
+import ./team { Team, Trials, Workers, bred_alone }
 
 // Evolves paper aeroplanes in simulated flight.
 type Command =
@@ -50,12 +50,22 @@ fn breed(seed: u64, options: Breed) -> u8 {
 
 // Prints its progress as it goes.
 fn evolve(recipe: Recipe, workers: Workers) -> Pedigree {
+  // The right side doesn't mention the workers, so their number can't matter.
+  claim identical(
+    result.champion,
+    bred_alone(recipe.seed, recipe.trials, recipe.generations).champion,
+  )
+
   start = Clock.monotonic()
   var team = Team.new(recipe.seed, recipe.trials, workers)
   Console.print("{display.heading(recipe)}\n")
   Console.print(display.progress(0, team.champion().score))
-  for generation in 1..=Int(recipe.generations) {
+  for finished in 0..Int(recipe.generations) {
+    invariant team.trials == recipe.trials
+    invariant identical(team.replica(), bred_alone(recipe.seed, recipe.trials, finished))
+
     team.breed_generation()
+    generation = finished + 1
     if display.is_milestone(generation) or generation == recipe.generations {
       Console.print(display.progress(generation, team.champion().score))
     }

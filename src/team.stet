@@ -13,29 +13,65 @@ import ./squadron
 pub type Trials = u32 where it >= 1
 pub type Workers = Int where it >= 1
 
-pub type Team { trials: Trials, workers: List<Replica> } where workers.size >= 1
+pub type Team { pub readonly trials: Trials, workers: List<Replica> } where workers.size >= 1
+  // The copies agree to the last bit.
+  claim every replica in @workers { identical(replica, @workers[0]) }
+
+// This is the search with no workers and no vectors: one copy, which flies every trial in turn.
+pub spec fn bred_alone(seed: u64, trials: Trials, generations: Int) -> Replica {
+  if generations <= 0 { return Replica.new(seed) }
+  before = bred_alone(seed, trials, generations - 1)
+  before.learned(reports_alone(before, trials))
+}
+
+pub spec fn reports_alone(replica: Replica, trials: Trials) -> [Report] {
+  range_list(0, trials).map(trial => report_alone(replica, trial))
+}
+
+pub spec fn report_alone(replica: Replica, trial: Size) -> Report {
+  Report { trial, score: Plane.thrown(replica.trial_design(trial)).at_rest().score() }
+}
 
 // A worker that would have no trial to fly isn't started.
 pub fn Team.new(seed: u64, trials: Trials, workers: Workers) -> Team {
+  claim result.trials == trials and identical(result.replica(), Replica.new(seed))
+
   Team { trials, workers: List.filled(min(workers, Int(trials)), Replica.new(seed)) }
 }
 
 pub fn Team.size(self) -> Size { @workers.size }
-pub fn Team.champion(self) -> read Champion { @workers[0].champion }
+pub fn Team.replica(self) -> read Replica { @workers[0] }
+pub fn Team.champion(self) -> read Champion { @replica().champion }
 
 pub fn Team.breed_generation(edit self) {
+  claim @trials == old @trials
+  claim identical(
+    @replica(),
+    (old self).replica().learned(reports_alone((old self).replica(), @trials)),
+  )
+
   reports = @fly_trials()
   @workers.parallel_each((_, edit replica) => replica = replica.learned(reports))
 }
 
 fn Team.fly_trials(self) -> List<Report> {
+  claim result == reports_alone(@replica(), @trials)
+
   shares = parallel.filled_by(@size(), worker => {
     start = share_start(@trials, @size(), worker)
     end = share_start(@trials, @size(), worker + 1)
     fly_share(@workers[worker], start, end)
   })
 
-  shares.flatten()
+  var reports = List<Report>()
+  for worker, share in shares {
+    invariant reports.size == share_start(@trials, @size(), worker)
+    invariant every trial, report in reports { report == report_alone(@replica(), trial) }
+
+    reports.extend(share)
+  }
+
+  reports
 }
 
 // The shares are runs of trial numbers, whose sizes differ by at most one.
@@ -47,6 +83,8 @@ fn share_start(trials: Trials, workers: Workers, worker: Size) -> Size {
 
 fn fly_share(replica: Replica, start: Size, end: Size) -> List<Report> {
   require start <= end
+  claim result.size == end - start
+  claim every i, report in result { report == report_alone(replica, start + i) }
 
   planes = List.filled_by(end - start, i => Plane.thrown(replica.trial_design(start + i)))
   scores = squadron.scores(planes)
