@@ -44,7 +44,30 @@ pub fn Replica.trial_design(self, trial: Size) -> Design {
 
 // Returns the search after the coming generation, given all of its reports in any order.
 pub fn Replica.learned(self, reports: [Report]) -> Replica {
+  // The title is never lost to a worse plane, and no flight is overlooked.
+  claim not ranking.beats(@champion.score, result.champion.score)
+  claim every report in reports { not ranking.beats(report.score, result.champion.score) }
+
+  // A new champion is the very design that earned its score.
+  claim identical(result.champion, @champion) or any report in reports {
+    result.champion.score == report.score
+      and identical(result.champion.design, @trial_design(report.trial))
+  }
+
   @learned_from_ranking(ranking.rank(reports))
+}
+
+pub proof fn learning_ignores_arrival_order(
+  replica: Replica,
+  one_order: [Report],
+  another: [Report],
+) {
+  require is_permutation(one_order, another)
+  require replica.learned(one_order) returns _, replica.learned(another) returns _
+
+  claim identical(replica.learned(one_order), replica.learned(another))
+
+  ranking.arrival_order_is_ignored(one_order, another)
 }
 
 fn Replica.learned_from_ranking(self, ranked: [Report]) -> Replica {

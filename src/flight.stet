@@ -130,6 +130,13 @@ inline fn Plane.moved(self, seconds: F32) -> Motion<F32, u32> {
 
 // Scores a flight that's over.
 pub fn Plane.score(self) -> Score {
+  claim if result is :landed(_) {
+    not @motion.height.is_nan()
+      and not @motion.x.is_nan()
+      and not @motion.forward.is_nan()
+      and not @motion.up.is_nan()
+  }
+
   if not (@motion.height <= 0.0 and @is_physical()) { return :blew_up }
 
   // The last step ends below the floor, so go back along it to where the plane touched.

@@ -10,7 +10,7 @@ import system
 import ./display
 import ./flight { Plane }
 import ./pedigree { Generations, Pedigree, Recipe }
-import ./team { Team, Trials, Workers, bred_alone }
+import ./team { Team, Trials, Workers, bred_alone, is_earned }
 
 // Evolves paper aeroplanes in simulated flight.
 type Command =
@@ -55,6 +55,7 @@ fn evolve(recipe: Recipe, workers: Workers) -> Pedigree {
     result.champion,
     bred_alone(recipe.seed, recipe.trials, recipe.generations).champion,
   )
+  claim is_earned(result.champion)
 
   start = Clock.monotonic()
   var team = Team.new(recipe.seed, recipe.trials, workers)

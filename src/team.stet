@@ -16,6 +16,12 @@ pub type Workers = Int where it >= 1
 pub type Team { pub readonly trials: Trials, workers: List<Replica> } where workers.size >= 1
   // The copies agree to the last bit.
   claim every replica in @workers { identical(replica, @workers[0]) }
+  claim is_earned(@workers[0].champion)
+
+// Flying the champion again gives its score.
+pub spec fn is_earned(champion: Champion) -> Bool {
+  champion.score == Plane.thrown(champion.design).at_rest().score()
+}
 
 // This is the search with no workers and no vectors: one copy, which flies every trial in turn.
 pub spec fn bred_alone(seed: u64, trials: Trials, generations: Int) -> Replica {
@@ -49,6 +55,13 @@ pub fn Team.breed_generation(edit self) {
     @replica(),
     (old self).replica().learned(reports_alone((old self).replica(), @trials)),
   )
+
+  // No flight of this generation, and no earlier champion, beats the champion.
+  claim every report in reports_alone((old self).replica(), @trials) {
+    not ranking.beats(report.score, @champion().score)
+  }
+
+  claim not ranking.beats((old self).champion().score, @champion().score)
 
   reports = @fly_trials()
   @workers.parallel_each((_, edit replica) => replica = replica.learned(reports))
