@@ -1,8 +1,19 @@
 import ./samples { Defect, Dials, altered, dialed, glider, spoiled }
+import ./team { Team }
 
 fn metres_flown(plane: Plane) -> F64 {
   :landed(millimetres) = fly(plane).score else panic("the flight blew up")
   F64(millimetres) / 1000.0
+}
+
+fn metres_in_fine_steps(thrown: Plane) -> F64 {
+  var plane = copy thrown
+  while plane.motion.height > 0.0 { plane.motion = plane.moved(step_seconds / 8.0) }
+  plane.motion.x
+}
+
+fn exact_energy(motion: Motion<F32, u32>) -> F64 {
+  F64(motion.forward).hypot(motion.up).powi(2) / 2.0 + 9.81 * F64(motion.height)
 }
 
 test "with no air, a plane lands where a stone would" {
@@ -21,9 +32,8 @@ test "a trimmed plane glides, a nose-heavy one dives and a tail-heavy one tumble
 }
 
 test "a good flight doesn't depend on the size of the step" {
-  var plane = Plane.thrown(glider())
-  while plane.motion.height > 0.0 { plane.motion = plane.moved(step_seconds / 8.0) }
-  expect F64(plane.motion.x).is_near(metres_flown(Plane.thrown(glider())), 0.5)
+  plane = Plane.thrown(glider())
+  expect metres_in_fine_steps(plane).is_near(metres_flown(plane), 0.5)
 }
 
 test "a flight that blows up has no distance" {
@@ -45,4 +55,20 @@ test "every design lands, and never climbs higher than its throw allows" (dials:
   speed = Throw.of(design).speed
   expect flight.score is :landed(_)
   expect flight.path.all(point => point.height <= 1.8 + speed * speed / (2.0 * 9.81))
+}
+
+// Evolution is better than any random test at finding a simulation's errors.
+test "a bred champion loses energy all the way, and flies as far in finer steps" {
+  var team = Team.new(each(1, 2, 42), 32, 1)
+  for _ in 0..12 { team.breed_generation() }
+  thrown = Plane.thrown(team.champion().design)
+
+  var plane = copy thrown
+  while plane.is_aloft() {
+    next = plane.stepped()
+    expect exact_energy(next.motion) <= exact_energy(plane.motion) + 1e-4
+    plane = next
+  }
+
+  expect metres_in_fine_steps(thrown).is_near(metres_flown(thrown), 0.01 * metres_flown(thrown))
 }

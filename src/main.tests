@@ -73,3 +73,13 @@ test "whatever fails during a save, the file has the old champion or the new one
     check_all_or_nothing("breed 2 -g 1 -t 1 --save champion", reads: ["fly champion"])
   })
 }
+
+// If this fails, seeds that people have shared no longer breed their champions. Only update the
+// file for a change to the display, or if that break is meant.
+const seed_7_output: [u8] = embed "../test/seed-7.out"
+
+test "a seed still breeds the champion that it always has" with scenarios {
+  with_tool(() => {
+    expect run_command("breed 7 -g 5 -t 40").stdout.bytes == seed_7_output
+  })
+}
