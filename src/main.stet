@@ -62,7 +62,6 @@ fn evolve(recipe: Recipe, workers: Workers) -> Pedigree {
   Console.print("{display.heading(recipe)}\n")
   Console.print(display.progress(0, team.champion().score))
   for finished in 0..Int(recipe.generations) {
-    invariant team.trials == recipe.trials
     invariant identical(team.replica(), bred_alone(recipe.seed, recipe.trials, finished))
 
     team.breed_generation()

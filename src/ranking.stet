@@ -32,6 +32,7 @@ pub proof fn arrival_order_is_ignored(one_order: [Report], another: [Report]) {
 
   claim rank(one_order) == rank(another)
 
+  // Different reports never tie, so they have only one sorted order.
   permutation_sorted(rank(one_order), rank(another), (a, b) => is_ahead(a, b))
 }
 

@@ -23,11 +23,7 @@ pub fn scores(planes: [Plane]) -> List<Score> {
   // A lane's occupant is the index of its plane, whose result hasn't been filled in yet.
   var occupants: [Size?; lanes] = [none; lanes], launched: Size = 0
   while launched < planes.size or occupants.any(occupant => occupant is not none) {
-    invariant results.size == planes.size and launched <= planes.size
-    invariant is_on_course(planes[..launched], squadron, occupants, results)
-
     for lane in 0..lanes {
-      invariant launched <= planes.size
       invariant is_on_course(planes[..launched], squadron, occupants, results)
 
       if occupants[lane] is none and launched < planes.size {
@@ -39,7 +35,6 @@ pub fn scores(planes: [Plane]) -> List<Score> {
 
     squadron.fly_burst()
     for lane in 0..lanes {
-      invariant results.size == planes.size
       invariant is_on_course(planes[..launched], squadron, occupants, results)
 
       if occupants[lane] is some(index) and not squadron.plane(lane).is_aloft() {
@@ -81,13 +76,7 @@ simd fn Squadron.fly_burst(edit self) {
       identical(@plane(k).at_rest(), (old self).plane(k).at_rest())
     }
 
-    for lane in 0..lanes {
-      invariant every k in 0..lanes {
-        identical(@plane(k).at_rest(), (old self).plane(k).at_rest())
-      }
-
-      @put_motion(lane, @plane(lane).stepped().motion)
-    }
+    for lane in 0..lanes { @put_motion(lane, @plane(lane).stepped().motion) }
   }
 }
 
