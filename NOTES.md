@@ -14,3 +14,21 @@
 6. The champion earned its score: no flight of the run went farther, and it didn't get there on
    energy that the simulation's errors made up.
 7. A hundred thousand flights take seconds, and more cores shorten the wait.
+8. A seed that I've shared keeps breeding the same champion in later versions. Any change to the
+   physics, the search or the order of their arithmetic breaks this.
+
+## Other rules
+- A seed is a whole number from 0 to 2^64 - 1. It chooses the ancestor, which is generation 0, as
+  well as every perturbation. Generations and trials each go from 1 to 2^32 - 1.
+- Equal scores rank by trial number, lowest first, and so do flights that blew up. A champion keeps
+  its title in a tie.
+- A plane that lands behind the thrower has a negative distance, which still beats blowing up.
+- A flight has blown up if it gains more energy than would lift it a millimetre, stops being a
+  number, or is still up after two minutes. The search learns nothing from it.
+- There are never more workers than trials. If there are more workers than cores, they take turns
+  on the cores' threads, and each still has its own copy.
+- Standard output never depends on the workers or the clock. Their number and the time taken go to
+  standard error.
+- The champion is printed before it's saved, so a failed save still shows it.
+- `fly` refuses a design that lacks a feature, has an unknown one or has one out of range. It checks
+  the score, and not that the file's seed really breeds that design.

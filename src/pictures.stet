@@ -14,8 +14,8 @@ const chart_columns = 70
 const chart_rows = 10
 const label_width = 7
 
-// Draws the wing with its nose to the right, along with the keel, the elevators' creases and a ring
-// at the balance point.
+// Draws the wing with its nose to the right, along with the keel, the elevators' creases and a
+// diamond at the balance point.
 pub fn plan(design: Design) -> List<Text> {
   wing = Wing.of(design)
   tip = wing.span / 2.0
