@@ -7,6 +7,7 @@
 
 ## Rules that must always hold
 1. My friend gets my champion, to the last bit, from my seed and settings, with any number of workers.
+   That includes later versions, so the physics, the search and the order of their arithmetic are fixed.
 2. The workers' copies of the design agree after every generation.
 3. Who finishes first never changes the ranking, even when scores tie or flights blow up.
 4. A flight that blew up never beats one that landed.
@@ -14,8 +15,6 @@
 6. The champion earned its score: no flight of the run went farther, and it didn't get there on
    energy that the simulation's errors made up.
 7. A hundred thousand flights take seconds, and more cores shorten the wait.
-8. A seed that I've shared keeps breeding the same champion in later versions. Any change to the
-   physics, the search or the order of their arithmetic breaks this.
 
 ## Other rules
 - A seed is a whole number from 0 to 2^64 - 1. It chooses the ancestor, which is generation 0, as
