@@ -5,7 +5,7 @@
 import ./airframe { Airframe, Throw }
 import ./design { Design }
 
-const gravity = 9.81
+pub const gravity = 9.81
 const release_height = 1.8
 pub const step_seconds = 0.004
 
@@ -13,7 +13,7 @@ pub const step_seconds = 0.004
 pub const max_steps = 30_000
 
 // Rounding may add this much energy, in J/kg, which would lift the plane by about a millimetre.
-const energy_slack = 0.01
+pub const energy_slack = 0.01
 
 // The distance is along the floor, and is negative for a plane that loops and lands behind you.
 pub type Score = landed(millimetres: Int) | blew_up

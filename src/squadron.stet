@@ -1,45 +1,57 @@
-// Flies many planes side by side, one in each vector lane. The physics is the flight module's own,
-// so each plane gets exactly the score that it would get alone, about 15 times as fast.
-import ./airframe { Airframe }
-import ./flight { Motion, Plane, Score }
+// Flies many planes at once, in formations. Each gets exactly the score that it would get alone.
+import ./flight { Plane, Score }
+import ./formation { Formation, Stage, lanes }
 
-// A step is one long chain of operations, so it takes several vectors to keep a core busy.
-const lanes = 32
+// This many formations fit in a core's fastest cache.
+const most_formations = 16
+const seats = most_formations * lanes
 
-// Between bursts of this many steps, planes that are down give up their lanes to new ones.
+// Between bursts of this many steps, planes that are down give up their seats to new ones.
 const burst_steps = 64
 
-type Lane = Int where 0 <= it < lanes
-type Row = [F32; lanes]
-type Squadron { frames: Airframe<Row>, motions: Motion<Row, [u32; lanes]> }
+// A relay has one formation at each stage, though its first and last stage can share one.
+const least_for_relay = 6
+
+type Position = Int where 0 <= it < most_formations
+type Formations = Int where 0 <= it <= most_formations
+
+// Seats are numbered across all the formations' lanes.
+type Seat = Int where 0 <= it < seats
+type Seats = Int where 0 <= it <= seats
+
+// The planes are in the first `flying` seats, with no gaps. `numbers` says which is in each.
+type Squadron {
+  formations: [Formation; most_formations] = [Formation.empty(); most_formations],
+  numbers: [Size; seats] = [0; seats],
+  flying: Seats = 0,
+}
 
 pub fn scores(planes: [Plane]) -> List<Score> {
   // This is the score that `flight.fly` gives.
-  claim result.size == planes.size
-  claim every i in 0..planes.size { result[i] == planes[i].at_rest().score() }
+  tested claim result.size == planes.size
+  tested claim every i in 0..planes.size { result[i] == planes[i].at_rest().score() }
 
-  var squadron = Squadron.grounded(), results = List<Score>.filled(planes.size, :blew_up)
-
-  // A lane's occupant is the index of its plane, whose result hasn't been filled in yet.
-  var occupants: [Size?; lanes] = [none; lanes], launched: Size = 0
-  while launched < planes.size or occupants.any(occupant => occupant is not none) {
-    for lane in 0..lanes {
-      invariant is_on_course(planes[..launched], squadron, occupants, results)
-
-      if occupants[lane] is none and launched < planes.size {
-        squadron.put(lane, planes[launched])
-        occupants[lane] = launched
-        launched += 1
-      }
+  var squadron = Squadron {}, results = List<Score>.filled(planes.size, :blew_up)
+  var launched: Size = 0
+  while launched < planes.size or squadron.flying > 0 {
+    while launched < planes.size and squadron.flying < seats {
+      squadron.launch(launched, planes[launched])
+      launched += 1
     }
 
     squadron.fly_burst()
-    for lane in 0..lanes {
-      invariant is_on_course(planes[..launched], squadron, occupants, results)
 
-      if occupants[lane] is some(index) and not squadron.plane(lane).is_aloft() {
-        results[index] = squadron.plane(lane).score()
-        occupants[lane] = none
+    // Going backward, the plane that moves into a seat has already been looked at.
+    for position in reverse 0..squadron.in_use() {
+      var stopped = squadron.stopped(position)
+      while stopped != 0 {
+        lane = lanes - 1 - stopped.leading_zeros()
+        stopped ^= u16(1) << lane
+        seat = position * lanes + lane
+        if seat < squadron.flying {
+          results[squadron.numbers[seat]] = squadron.plane(seat).score()
+          squadron.remove(seat)
+        }
       }
     }
   }
@@ -47,124 +59,93 @@ pub fn scores(planes: [Plane]) -> List<Score> {
   results
 }
 
-// Each plane that's been launched either has its result, or is in a lane on its way to that result.
-spec fn is_on_course(
-  launched: [Plane],
-  squadron: Squadron,
-  occupants: [Size?; lanes],
-  results: [Score],
-) -> Bool {
-  launched.size <= results.size
-    and every lane in 0..lanes {
-      if occupants[lane] is some(i) {
-        i < launched.size and identical(squadron.plane(lane).at_rest(), launched[i].at_rest())
-      }
-    }
-    and every i in 0..launched.size {
-      results[i] == launched[i].at_rest().score() or any lane in 0..lanes { occupants[lane] == i }
-    }
+fn Squadron.in_use(self) -> Formations { @flying.ceil_div(lanes) }
+fn Squadron.plane(self, seat: Seat) -> Plane { @formations[seat / lanes].plane(seat % lanes) }
+
+simd fn Squadron.stopped(self, position: Position) -> u16 { @formations[position].stopped() }
+
+fn Squadron.launch(edit self, number: Size, plane: Plane) {
+  require @flying < seats
+
+  @formations[@flying / lanes].put(@flying % lanes, plane)
+  @numbers[@flying] = number
+  @flying += 1
 }
 
-// A plane that's down doesn't move, so empty lanes need no special care.
-simd fn Squadron.fly_burst(edit self) {
-  claim every k in 0..lanes {
-    identical(@plane(k).at_rest(), (old self).plane(k).at_rest())
-  }
+// The last plane takes the seat.
+fn Squadron.remove(edit self, seat: Seat) {
+  require seat < @flying
 
-  for _ in 0..burst_steps {
-    invariant every k in 0..lanes {
-      identical(@plane(k).at_rest(), (old self).plane(k).at_rest())
-    }
-
-    for lane in 0..lanes { @put_motion(lane, @plane(lane).stepped().motion) }
-  }
+  last = @flying - 1
+  @formations[seat / lanes].put(seat % lanes, @plane(last))
+  @numbers[seat] = @numbers[last]
+  @formations[last / lanes].clear(last % lanes)
+  @flying = last
 }
 
-fn Squadron.grounded() -> Squadron {
-  zeros = [F32(0); lanes]
-  Squadron {
-    frames: Airframe {
-      lift_slope: zeros,
-      stall: zeros,
-      base_drag: zeros,
-      induced_drag: zeros,
-      ideal_lift: zeros,
-      elevator_moment: zeros,
-      elevator_flex: zeros,
-      droop_moment: zeros,
-      stability: zeros,
-      damping: zeros,
-      force_scale: zeros,
-      moment_scale: zeros,
-    },
-    motions: Motion {
-      x: zeros,
-      height: zeros,
-      forward: zeros,
-      up: zeros,
-      nose_x: zeros,
-      nose_y: zeros,
-      pitch_rate: zeros,
-      energy_limit: zeros,
-      steps: [u32(0); lanes],
-    },
+fn Squadron.fly_burst(edit self) {
+  count = @in_use()
+  if count >= least_for_relay {
+    @fly_relay(count, burst_steps)
+  } else {
+    @fly_abreast(count, burst_steps)
   }
 }
 
-inline fn Squadron.plane(self, lane: Lane) -> Plane {
-  Plane {
-    frame: Airframe {
-      lift_slope: @frames.lift_slope[lane],
-      stall: @frames.stall[lane],
-      base_drag: @frames.base_drag[lane],
-      induced_drag: @frames.induced_drag[lane],
-      ideal_lift: @frames.ideal_lift[lane],
-      elevator_moment: @frames.elevator_moment[lane],
-      elevator_flex: @frames.elevator_flex[lane],
-      droop_moment: @frames.droop_moment[lane],
-      stability: @frames.stability[lane],
-      damping: @frames.damping[lane],
-      force_scale: @frames.force_scale[lane],
-      moment_scale: @frames.moment_scale[lane],
-    },
-    motion: Motion {
-      x: @motions.x[lane],
-      height: @motions.height[lane],
-      forward: @motions.forward[lane],
-      up: @motions.up[lane],
-      nose_x: @motions.nose_x[lane],
-      nose_y: @motions.nose_y[lane],
-      pitch_rate: @motions.pitch_rate[lane],
-      energy_limit: @motions.energy_limit[lane],
-      steps: @motions.steps[lane],
-    },
+// A step is one long chain of operations, each waiting for the last. So in each turn of the main
+// loop, seven formations are at seven different stages, and the core always has work that's ready.
+simd fn Squadron.fly_relay(edit self, count: Formations, steps: Size) {
+  require count >= least_for_relay, steps >= 1
+
+  @run(:speed, 0, 6)
+  @run(:airflow, 0, 5)
+  @run(:attack, 0, 4)
+  @run(:stall, 0, 3)
+  @run(:coefficients, 0, 2)
+  @run(:forces, 0, 1)
+
+  // These are the formations that the stages have just been run on, in the stages' order.
+  var at: [Position; 7] = [5, 4, 3, 2, 1, 0, 0]
+  for _ in 6..steps * count {
+    at = [if at[0] + 1 < count { at[0] + 1 } else { 0 }, at[0], at[1], at[2], at[3], at[4], at[5]]
+
+    // Any order gives the same answers. This was the fastest, as it spreads out the divisions.
+    @formations[at[3]].run(:stall)
+    @formations[at[0]].run(:speed)
+    @formations[at[2]].run(:attack)
+    @formations[at[4]].run(:coefficients)
+    @formations[at[1]].run(:airflow)
+    @formations[at[5]].run(:forces)
+    @formations[at[6]].run(:nose)
+  }
+
+  @run(:airflow, count - 1, count)
+  @run(:attack, count - 2, count)
+  @run(:stall, count - 3, count)
+  @run(:coefficients, count - 4, count)
+  @run(:forces, count - 5, count)
+  @run(:nose, count - 6, count)
+}
+
+// With too few formations for a relay, they all go through the stages together. A step's first two
+// stages overlap the end of the one before, and only change the workings.
+simd fn Squadron.fly_abreast(edit self, count: Formations, steps: Size) {
+  @run_both(:speed, :airflow, count)
+  for _ in 0..steps {
+    @run_both(:attack, :stall, count)
+    @run(:coefficients, 0, count)
+    @run_both(:forces, :speed, count)
+    @run_both(:airflow, :nose, count)
   }
 }
 
-fn Squadron.put(edit self, lane: Lane, plane: Plane) {
-  @frames.lift_slope[lane] = plane.frame.lift_slope
-  @frames.stall[lane] = plane.frame.stall
-  @frames.base_drag[lane] = plane.frame.base_drag
-  @frames.induced_drag[lane] = plane.frame.induced_drag
-  @frames.ideal_lift[lane] = plane.frame.ideal_lift
-  @frames.elevator_moment[lane] = plane.frame.elevator_moment
-  @frames.elevator_flex[lane] = plane.frame.elevator_flex
-  @frames.droop_moment[lane] = plane.frame.droop_moment
-  @frames.stability[lane] = plane.frame.stability
-  @frames.damping[lane] = plane.frame.damping
-  @frames.force_scale[lane] = plane.frame.force_scale
-  @frames.moment_scale[lane] = plane.frame.moment_scale
-  @put_motion(lane, plane.motion)
+inline fn Squadron.run(edit self, stage: Stage, start: Formations, end: Formations) {
+  for position in start..end { @formations[position].run(stage) }
 }
 
-inline fn Squadron.put_motion(edit self, lane: Lane, motion: Motion<F32, u32>) {
-  @motions.x[lane] = motion.x
-  @motions.height[lane] = motion.height
-  @motions.forward[lane] = motion.forward
-  @motions.up[lane] = motion.up
-  @motions.nose_x[lane] = motion.nose_x
-  @motions.nose_y[lane] = motion.nose_y
-  @motions.pitch_rate[lane] = motion.pitch_rate
-  @motions.energy_limit[lane] = motion.energy_limit
-  @motions.steps[lane] = motion.steps
+inline fn Squadron.run_both(edit self, first: Stage, second: Stage, count: Formations) {
+  for position in 0..count {
+    @formations[position].run(first)
+    @formations[position].run(second)
+  }
 }

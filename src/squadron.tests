@@ -11,7 +11,7 @@ test "planes score as they do alone" (designs: List<Dials>) {
 test "lanes are reused, and a flight that blows up doesn't disturb its neighbours" {
   var rng = random.new(1), planes = Defect.all.map(defect => spoiled(defect))
   planes.push(Plane.thrown(glider()))
-  count = each(lanes - 1, lanes, lanes + 1, 3 * lanes + 5)
+  count = each(lanes - 1, lanes, lanes + 1, 5 * lanes, 5 * lanes + 1, seats + 2 * lanes + 5)
   while planes.size < count {
     var dials: Dials = [0; 12]
     for edit dial in dials { dial = u8(rng.below(256)) }

@@ -1,0 +1,226 @@
+// Sixteen planes side by side, one in each vector lane.
+//
+// This is the flight module's step, cut into short stages so that a squadron can overlap those of
+// several formations. Each value is rounded just as it is there, so the two have to change
+// together.
+import masks
+import ./airframe { Airframe }
+import ./flight { Motion, Plane, energy_slack, gravity, max_steps, step_seconds }
+
+pub const lanes = 16
+
+const seconds: F32 = step_seconds
+
+pub type Lane = Int where 0 <= it < lanes
+type Row = [F32; lanes]
+
+const zeros: Row = [F32(0); lanes]
+
+// What each stage of a step leaves for the later ones.
+data Workings {
+  speed_squared: Row = zeros,
+  speed: Row = zeros,
+  per_speed: Row = zeros,
+  elevators: Row = zeros,
+  sine: Row = zeros,
+  cosine: Row = zeros,
+  attached: Row = zeros,  // this holds its reciprocal until the stage that divides
+  lift: Row = zeros,
+  drag: Row = zeros,
+  moment: Row = zeros,
+}
+
+pub type Formation { frames: Airframe<Row>, motions: Motion<Row, [u32; lanes]>, work: Workings }
+
+// Running these in order takes each plane that's aloft one step further.
+pub type Stage = speed | airflow | attack | stall | coefficients | forces | nose
+
+pub inline fn Formation.run(edit self, stage: Stage) {
+  for lane in 0..lanes {
+    match stage {
+      :speed => @find_speed(lane)
+      :airflow => @find_airflow(lane)
+      :attack => @find_attack(lane)
+      :stall => @work.attached[lane] = 1.0 / @work.attached[lane]
+      :coefficients => @find_coefficients(lane)
+      :forces => @apply_forces(lane)
+      :nose => @turn_nose(lane)
+    }
+  }
+}
+
+inline fn Formation.find_speed(edit self, lane: Lane) {
+  now = @motion(lane)
+  speed_squared = now.forward * now.forward + now.up * now.up
+  @work.speed_squared[lane] = speed_squared
+  @work.speed[lane] = speed_squared.sqrt()
+}
+
+inline fn Formation.find_airflow(edit self, lane: Lane) {
+  frame = @frame(lane)
+  speed = @work.speed[lane]
+  @work.per_speed[lane] = 1.0 / speed
+  @work.elevators[lane] = frame.elevator_moment / (1.0 + frame.elevator_flex * speed * speed)
+}
+
+inline fn Formation.find_attack(edit self, lane: Lane) {
+  now = @motion(lane)
+  per_speed = @work.per_speed[lane]
+  sine = (now.forward * now.nose_y - now.up * now.nose_x) * per_speed
+  steepness = (sine * @frames.stall[lane]) * (sine * @frames.stall[lane])
+  @work.sine[lane] = sine
+  @work.cosine[lane] = (now.forward * now.nose_x + now.up * now.nose_y) * per_speed
+  @work.attached[lane] = 1.0 + steepness * steepness
+}
+
+inline fn Formation.find_coefficients(edit self, lane: Lane) {
+  frame = @frame(lane)
+  (sine, attached) = (@work.sine[lane], @work.attached[lane])
+  stalled = 1.0 - attached
+  normal = sine * (attached * frame.lift_slope + stalled * 1.2)
+  lift = normal * @work.cosine[lane]
+  excess = lift - frame.ideal_lift
+  @work.lift[lane] = lift
+  @work.drag[lane] =
+    frame.base_drag + attached * frame.induced_drag * excess * excess + stalled * normal * sine
+  @work.moment[lane] =
+    @work.elevators[lane] - frame.droop_moment - normal * (frame.stability + stalled * 0.15)
+}
+
+// A plane that's down keeps its position and velocity. Its nose may go on turning, since that has
+// no part in its score.
+inline fn Formation.apply_forces(edit self, lane: Lane) {
+  (frame, now, speed) = (@frame(lane), @motion(lane), @work.speed[lane])
+  push = frame.force_scale * speed * seconds
+  turn = push * @work.lift[lane]
+  kept = minus_half(1.0 - push * @work.drag[lane], turn * turn)
+  twist = frame.moment_scale * speed * seconds
+  @motions.pitch_rate[lane] =
+    now.pitch_rate + twist * (@work.moment[lane] * speed - frame.damping * now.pitch_rate)
+
+  energy = 0.5 * @work.speed_squared[lane] + gravity * now.height
+  is_aloft = (now.height > 0.0) & (energy <= now.energy_limit) & (now.steps < max_steps)
+  forward = if is_aloft { now.forward * kept - now.up * turn } else { now.forward }
+  up = now.up * kept + now.forward * turn
+  height = now.height + (up - 0.5 * gravity * seconds) * seconds
+  limit = energy + energy_slack
+  @motions.x[lane] = if is_aloft { now.x + forward * seconds } else { now.x }
+  @motions.height[lane] = if is_aloft { height } else { now.height }
+  @motions.forward[lane] = forward
+  @motions.up[lane] = if is_aloft { up - gravity * seconds } else { now.up }
+  @motions.energy_limit[lane] = if limit < now.energy_limit { limit } else { now.energy_limit }
+  @motions.steps[lane] = if is_aloft { now.steps +% 1 } else { now.steps }
+}
+
+inline fn Formation.turn_nose(edit self, lane: Lane) {
+  now = @motion(lane)
+  nose_x = now.nose_x - now.nose_y * (now.pitch_rate * seconds)
+  nose_y = now.nose_y + now.nose_x * (now.pitch_rate * seconds)
+  shrink = minus_half(1.5, nose_x * nose_x + nose_y * nose_y)
+  @motions.nose_x[lane] = nose_x * shrink
+  @motions.nose_y[lane] = nose_y * shrink
+}
+
+// Halving is exact, so this is the one place where fusing two operations doesn't change a bit.
+inline fn minus_half(from: F32, whole: F32) -> F32 { whole.mul_add(-0.5, from) }
+
+// Returns a bit for each lane, which is set if its plane is no longer flying.
+pub inline fn Formation.stopped(self) -> u16 {
+  masks.bitmask_x16(lane => not @plane(lane).is_aloft())
+}
+
+// An empty lane is all zeros, which is a plane on the floor. Leaving an old plane there would be
+// slow, as its pitch rate could die away into subnormal numbers.
+pub fn Formation.empty() -> Formation {
+  Formation {
+    frames: Airframe {
+      lift_slope: zeros,
+      stall: zeros,
+      base_drag: zeros,
+      induced_drag: zeros,
+      ideal_lift: zeros,
+      elevator_moment: zeros,
+      elevator_flex: zeros,
+      droop_moment: zeros,
+      stability: zeros,
+      damping: zeros,
+      force_scale: zeros,
+      moment_scale: zeros,
+    },
+    motions: Motion {
+      x: zeros,
+      height: zeros,
+      forward: zeros,
+      up: zeros,
+      nose_x: zeros,
+      nose_y: zeros,
+      pitch_rate: zeros,
+      energy_limit: zeros,
+      steps: [u32(0); lanes],
+    },
+    work: Workings {},
+  }
+}
+
+const no_plane = Formation.empty().plane(0)
+
+pub fn Formation.clear(edit self, lane: Lane) { @put(lane, no_plane) }
+
+pub inline fn Formation.plane(self, lane: Lane) -> Plane {
+  Plane { frame: @frame(lane), motion: @motion(lane) }
+}
+
+inline fn Formation.frame(self, lane: Lane) -> Airframe<F32> {
+  Airframe {
+    lift_slope: @frames.lift_slope[lane],
+    stall: @frames.stall[lane],
+    base_drag: @frames.base_drag[lane],
+    induced_drag: @frames.induced_drag[lane],
+    ideal_lift: @frames.ideal_lift[lane],
+    elevator_moment: @frames.elevator_moment[lane],
+    elevator_flex: @frames.elevator_flex[lane],
+    droop_moment: @frames.droop_moment[lane],
+    stability: @frames.stability[lane],
+    damping: @frames.damping[lane],
+    force_scale: @frames.force_scale[lane],
+    moment_scale: @frames.moment_scale[lane],
+  }
+}
+
+inline fn Formation.motion(self, lane: Lane) -> Motion<F32, u32> {
+  Motion {
+    x: @motions.x[lane],
+    height: @motions.height[lane],
+    forward: @motions.forward[lane],
+    up: @motions.up[lane],
+    nose_x: @motions.nose_x[lane],
+    nose_y: @motions.nose_y[lane],
+    pitch_rate: @motions.pitch_rate[lane],
+    energy_limit: @motions.energy_limit[lane],
+    steps: @motions.steps[lane],
+  }
+}
+
+pub inline fn Formation.put(edit self, lane: Lane, plane: Plane) {
+  @frames.lift_slope[lane] = plane.frame.lift_slope
+  @frames.stall[lane] = plane.frame.stall
+  @frames.base_drag[lane] = plane.frame.base_drag
+  @frames.induced_drag[lane] = plane.frame.induced_drag
+  @frames.ideal_lift[lane] = plane.frame.ideal_lift
+  @frames.elevator_moment[lane] = plane.frame.elevator_moment
+  @frames.elevator_flex[lane] = plane.frame.elevator_flex
+  @frames.droop_moment[lane] = plane.frame.droop_moment
+  @frames.stability[lane] = plane.frame.stability
+  @frames.damping[lane] = plane.frame.damping
+  @frames.force_scale[lane] = plane.frame.force_scale
+  @frames.moment_scale[lane] = plane.frame.moment_scale
+  @motions.x[lane] = plane.motion.x
+  @motions.height[lane] = plane.motion.height
+  @motions.forward[lane] = plane.motion.forward
+  @motions.up[lane] = plane.motion.up
+  @motions.nose_x[lane] = plane.motion.nose_x
+  @motions.nose_y[lane] = plane.motion.nose_y
+  @motions.pitch_rate[lane] = plane.motion.pitch_rate
+  @motions.energy_limit[lane] = plane.motion.energy_limit
+  @motions.steps[lane] = plane.motion.steps
+}

@@ -1,0 +1,18 @@
+import ./samples { Dials, dialed }
+
+fn bits(motion: Motion<F32, u32>) -> List<u32> {
+  position = [motion.x, motion.height, motion.forward, motion.up].map(value => value.bits())
+  position + [motion.nose_x, motion.nose_y, motion.pitch_rate].map(value => value.bits())
+}
+
+// A score is rounded to a millimetre, so comparing scores alone could miss a slip in the last bit.
+test "the stages are the plain step, to the last bit" (dials: Dials, lane: Lane) {
+  var plane = Plane.thrown(dialed(dials)), formation = Formation.empty()
+  formation.put(lane, plane)
+  for _ in 0..200 {
+    if not plane.is_aloft() { break }
+    plane = plane.stepped()
+    for stage in Stage.all { formation.run(stage) }
+    expect bits(formation.motion(lane)) == bits(plane.motion)
+  }
+}
