@@ -51,13 +51,13 @@ pub fn Plane.thrown(design: Design) -> Plane {
 }
 
 // Returns the energy for each kilogram.
-inline fn Plane.energy(self) -> F32 {
+pub inline fn Plane.energy(self) -> F32 {
   0.5 * (@motion.forward * @motion.forward + @motion.up * @motion.up) + gravity * @motion.height
 }
 
 // Still air can only take energy away, so a plane that gains some is an artefact of the arithmetic,
 // which evolution would happily exploit. This is false after a NaN too.
-inline fn Plane.is_physical(self) -> Bool { @energy() <= @motion.energy_limit }
+pub inline fn Plane.is_physical(self) -> Bool { @energy() <= @motion.energy_limit }
 
 pub inline fn Plane.is_aloft(self) -> Bool {
   (@motion.height > 0.0) & @is_physical() & (@motion.steps < max_steps)

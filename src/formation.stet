@@ -3,9 +3,12 @@
 // This is the flight module's step, cut into short stages so that a squadron can overlap those of
 // several formations. Each value is rounded just as it is there, so the two have to change
 // together.
+//
+// Only the checks for blowing up differ. A step just notes the largest rise in energy, and an audit
+// after each burst of steps either vouches for a flight or leaves it to the flight module to judge.
 import masks
 import ./airframe { Airframe }
-import ./flight { Motion, Plane, energy_slack, gravity, max_steps, step_seconds }
+import ./flight { Motion, Plane, Score, energy_slack, gravity, max_steps, step_seconds }
 
 pub const lanes = 16
 
@@ -14,11 +17,19 @@ const seconds: F32 = step_seconds
 pub type Lane = Int where 0 <= it < lanes
 type Row = [F32; lanes]
 
+// The plain check allows a rise of `energy_slack` from any step to any later one. A flight whose
+// rises add up to less than half of that is sure to pass.
+const most_gained = energy_slack / 2.0
+
+// Energy is rounded differently here, which can change a rise by this share of the energy at most.
+const rounding = 1e-6
+
 const zeros: Row = [F32(0); lanes]
 
 // What each stage of a step leaves for the later ones.
 data Workings {
-  speed_squared: Row = zeros,
+  twice_energy: Row = zeros,
+  largest_rise: Row = zeros,  // in twice_energy, from one step of this burst to the next
   speed: Row = zeros,
   per_speed: Row = zeros,
   elevators: Row = zeros,
@@ -30,7 +41,31 @@ data Workings {
   moment: Row = zeros,
 }
 
-pub type Formation { frames: Airframe<Row>, motions: Motion<Row, [u32; lanes]>, work: Workings }
+// A plane in a lane. `gained` is at least the sum of all the rises in its energy. Its energy limit
+// is left as it was thrown, and its steps are counted in whole bursts.
+pub type Flyer { plane: Plane, gained: F32 }
+
+// The plane has to be one that's just been thrown.
+pub inline fn Flyer.new(plane: Plane) -> Flyer {
+  Flyer { plane, gained: rounding * plane.energy() }
+}
+
+// This is true after a NaN too.
+inline fn Flyer.is_in_doubt(self) -> Bool {
+  not ((@gained <= most_gained) & (@plane.motion.steps < max_steps) & @plane.is_physical())
+}
+
+// Scores a flight that an audit has stopped, unless it may have blown up.
+pub inline fn Flyer.score(self) -> Score? {
+  if @is_in_doubt() { none } else { @plane.score() }
+}
+
+pub type Formation {
+  frames: Airframe<Row>,
+  motions: Motion<Row, [u32; lanes]>,
+  gained: Row = zeros,
+  work: Workings = Workings {},
+}
 
 // Running these in order takes each plane that's aloft one step further.
 pub type Stage = speed | airflow | attack | stall | coefficients | forces | nose
@@ -52,8 +87,13 @@ pub inline fn Formation.run(edit self, stage: Stage) {
 inline fn Formation.find_speed(edit self, lane: Lane) {
   now = @motion(lane)
   speed_squared = now.forward * now.forward + now.up * now.up
-  @work.speed_squared[lane] = speed_squared
   @work.speed[lane] = speed_squared.sqrt()
+
+  twice_energy = now.height.mul_add(2.0 * gravity, speed_squared)
+  rise = twice_energy - @work.twice_energy[lane]
+  largest = @work.largest_rise[lane]
+  @work.largest_rise[lane] = if rise > largest { rise } else { largest }
+  @work.twice_energy[lane] = twice_energy
 }
 
 inline fn Formation.find_airflow(edit self, lane: Lane) {
@@ -98,18 +138,14 @@ inline fn Formation.apply_forces(edit self, lane: Lane) {
   @motions.pitch_rate[lane] =
     now.pitch_rate + twist * (@work.moment[lane] * speed - frame.damping * now.pitch_rate)
 
-  energy = 0.5 * @work.speed_squared[lane] + gravity * now.height
-  is_aloft = (now.height > 0.0) & (energy <= now.energy_limit) & (now.steps < max_steps)
+  is_aloft = now.height > 0.0
   forward = if is_aloft { now.forward * kept - now.up * turn } else { now.forward }
   up = now.up * kept + now.forward * turn
   height = now.height + (up - 0.5 * gravity * seconds) * seconds
-  limit = energy + energy_slack
   @motions.x[lane] = if is_aloft { now.x + forward * seconds } else { now.x }
   @motions.height[lane] = if is_aloft { height } else { now.height }
   @motions.forward[lane] = forward
   @motions.up[lane] = if is_aloft { up - gravity * seconds } else { now.up }
-  @motions.energy_limit[lane] = if limit < now.energy_limit { limit } else { now.energy_limit }
-  @motions.steps[lane] = if is_aloft { now.steps +% 1 } else { now.steps }
 }
 
 inline fn Formation.turn_nose(edit self, lane: Lane) {
@@ -124,9 +160,21 @@ inline fn Formation.turn_nose(edit self, lane: Lane) {
 // Halving is exact, so this is the one place where fusing two operations doesn't change a bit.
 inline fn minus_half(from: F32, whole: F32) -> F32 { whole.mul_add(-0.5, from) }
 
-// Returns a bit for each lane, which is set if its plane is no longer flying.
-pub inline fn Formation.stopped(self) -> u16 {
-  masks.bitmask_x16(lane => not @plane(lane).is_aloft())
+// Planes may have changed lanes since the last burst, so its energies are forgotten.
+pub inline fn Formation.begin_burst(edit self) {
+  @work.twice_energy = [F32.infinity(); lanes]
+  @work.largest_rise = zeros
+}
+
+// Ends a burst of steps. Returns a bit for each lane, which is set if it has no more flying to do.
+pub simd fn Formation.audit(edit self, steps: u16) -> u16 {
+  @run(:speed)  // This measures the last step's rise.
+  for lane in 0..lanes {
+    @gained[lane] += 0.5 * F32(steps) * @work.largest_rise[lane]
+    @motions.steps[lane] = @motions.steps[lane] +% u32(steps)  // Only an empty lane's can wrap.
+  }
+
+  masks.bitmask_x16(lane => (@motions.height[lane] <= 0.0) | @flyer(lane).is_in_doubt())
 }
 
 // An empty lane is all zeros, which is a plane on the floor. Leaving an old plane there would be
@@ -158,16 +206,15 @@ pub fn Formation.empty() -> Formation {
       energy_limit: zeros,
       steps: [u32(0); lanes],
     },
-    work: Workings {},
   }
 }
 
-const no_plane = Formation.empty().plane(0)
+const nobody = Formation.empty().flyer(0)
 
-pub fn Formation.clear(edit self, lane: Lane) { @put(lane, no_plane) }
+pub fn Formation.clear(edit self, lane: Lane) { @put(lane, nobody) }
 
-pub inline fn Formation.plane(self, lane: Lane) -> Plane {
-  Plane { frame: @frame(lane), motion: @motion(lane) }
+pub inline fn Formation.flyer(self, lane: Lane) -> Flyer {
+  Flyer { plane: Plane { frame: @frame(lane), motion: @motion(lane) }, gained: @gained[lane] }
 }
 
 inline fn Formation.frame(self, lane: Lane) -> Airframe<F32> {
@@ -201,7 +248,8 @@ inline fn Formation.motion(self, lane: Lane) -> Motion<F32, u32> {
   }
 }
 
-pub inline fn Formation.put(edit self, lane: Lane, plane: Plane) {
+pub inline fn Formation.put(edit self, lane: Lane, flyer: Flyer) {
+  plane = flyer.plane
   @frames.lift_slope[lane] = plane.frame.lift_slope
   @frames.stall[lane] = plane.frame.stall
   @frames.base_drag[lane] = plane.frame.base_drag
@@ -223,4 +271,5 @@ pub inline fn Formation.put(edit self, lane: Lane, plane: Plane) {
   @motions.pitch_rate[lane] = plane.motion.pitch_rate
   @motions.energy_limit[lane] = plane.motion.energy_limit
   @motions.steps[lane] = plane.motion.steps
+  @gained[lane] = flyer.gained
 }

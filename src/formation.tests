@@ -1,4 +1,4 @@
-import ./samples { Dials, dialed }
+import ./samples { Dials, dialed, glider, spoiled }
 
 fn bits(motion: Motion<F32, u32>) -> List<u32> {
   position = [motion.x, motion.height, motion.forward, motion.up].map(value => value.bits())
@@ -8,11 +8,21 @@ fn bits(motion: Motion<F32, u32>) -> List<u32> {
 // A score is rounded to a millimetre, so comparing scores alone could miss a slip in the last bit.
 test "the stages are the plain step, to the last bit" (dials: Dials, lane: Lane) {
   var plane = Plane.thrown(dialed(dials)), formation = Formation.empty()
-  formation.put(lane, plane)
+  formation.put(lane, Flyer.new(plane))
   for _ in 0..200 {
     if not plane.is_aloft() { break }
     plane = plane.stepped()
     for stage in Stage.all { formation.run(stage) }
     expect bits(formation.motion(lane)) == bits(plane.motion)
   }
+}
+
+test "an audit vouches for a glide, and stops a plane that gains energy" {
+  var formation = Formation.empty()
+  formation.put(0, Flyer.new(Plane.thrown(glider())))
+  formation.put(1, Flyer.new(spoiled(:negative_drag)))
+  formation.begin_burst()
+  for stage in Stage.all { formation.run(stage) }
+  expect formation.audit(1) == 0xfffe
+  expect formation.flyer(1).score() is none
 }

@@ -1,6 +1,6 @@
 // Flies many planes at once, in formations. Each gets exactly the score that it would get alone.
 import ./flight { Plane, Score }
-import ./formation { Formation, Stage, lanes }
+import ./formation { Flyer, Formation, Stage, lanes }
 
 // This many formations fit in a core's fastest cache.
 const most_formations = 16
@@ -26,6 +26,7 @@ type Squadron {
   flying: Seats = 0,
 }
 
+// The planes have to be ones that have just been thrown.
 pub fn scores(planes: [Plane]) -> List<Score> {
   // This is the score that `flight.fly` gives.
   tested claim result.size == planes.size
@@ -43,13 +44,14 @@ pub fn scores(planes: [Plane]) -> List<Score> {
 
     // Going backward, the plane that moves into a seat has already been looked at.
     for position in reverse 0..squadron.in_use() {
-      var stopped = squadron.stopped(position)
+      var stopped = squadron.formations[position].audit(burst_steps)
       while stopped != 0 {
         lane = lanes - 1 - stopped.leading_zeros()
         stopped ^= u16(1) << lane
         seat = position * lanes + lane
         if seat < squadron.flying {
-          results[squadron.numbers[seat]] = squadron.plane(seat).score()
+          number = squadron.numbers[seat]
+          results[number] = squadron.flyer(seat).score() else flight.fly(planes[number]).score
           squadron.remove(seat)
         }
       }
@@ -60,14 +62,12 @@ pub fn scores(planes: [Plane]) -> List<Score> {
 }
 
 fn Squadron.in_use(self) -> Formations { @flying.ceil_div(lanes) }
-fn Squadron.plane(self, seat: Seat) -> Plane { @formations[seat / lanes].plane(seat % lanes) }
-
-simd fn Squadron.stopped(self, position: Position) -> u16 { @formations[position].stopped() }
+fn Squadron.flyer(self, seat: Seat) -> Flyer { @formations[seat / lanes].flyer(seat % lanes) }
 
 fn Squadron.launch(edit self, number: Size, plane: Plane) {
   require @flying < seats
 
-  @formations[@flying / lanes].put(@flying % lanes, plane)
+  @formations[@flying / lanes].put(@flying % lanes, Flyer.new(plane))
   @numbers[@flying] = number
   @flying += 1
 }
@@ -77,7 +77,7 @@ fn Squadron.remove(edit self, seat: Seat) {
   require seat < @flying
 
   last = @flying - 1
-  @formations[seat / lanes].put(seat % lanes, @plane(last))
+  @formations[seat / lanes].put(seat % lanes, @flyer(last))
   @numbers[seat] = @numbers[last]
   @formations[last / lanes].clear(last % lanes)
   @flying = last
@@ -85,6 +85,7 @@ fn Squadron.remove(edit self, seat: Seat) {
 
 fn Squadron.fly_burst(edit self) {
   count = @in_use()
+  for edit formation in @formations[..count] { formation.begin_burst() }
   if count >= least_for_relay {
     @fly_relay(count, burst_steps)
   } else {
