@@ -40,7 +40,7 @@ pub data Airframe<T> {
 // The velocity at which the plane leaves the hand.
 pub data Throw { speed: F64, sine: F64, cosine: F64 }
 
-pub fn Wing.of(design: Design) -> Wing {
+pub inline fn Wing.of(design: Design) -> Wing {
   length = sheet_length - design.get(:nose_folds) * metres(design, :fold_depth)
   Wing {
     span: sheet_width - 2.0 * (metres(design, :keel_depth) + metres(design, :winglet_height)),
@@ -49,14 +49,14 @@ pub fn Wing.of(design: Design) -> Wing {
   }
 }
 
-fn Wing.area(self) -> F64 { @span * (@length + @tip_length) / 2.0 }
+inline fn Wing.area(self) -> F64 { @span * (@length + @tip_length) / 2.0 }
 
 // Returns the mean aerodynamic chord, which is the length of a rectangular wing that flies alike.
-fn Wing.chord(self) -> F64 {
+inline fn Wing.chord(self) -> F64 {
   2.0 / 3.0 * (@length + @tip_length - @length * @tip_length / (@length + @tip_length))
 }
 
-pub fn Balance.of(design: Design) -> Balance {
+pub inline fn Balance.of(design: Design) -> Balance {
   length = Wing.of(design).length
   corners = fraction(design, :corner_folds)
   body_mass = sheet_mass * length / sheet_length
@@ -80,7 +80,7 @@ pub fn Balance.of(design: Design) -> Balance {
   Balance { mass, point, inertia }
 }
 
-pub fn fold(design: Design) -> Airframe<F32> {
+pub inline fn fold(design: Design) -> Airframe<F32> {
   wing = Wing.of(design)
   balance = Balance.of(design)
   chord = wing.chord()
@@ -112,7 +112,7 @@ pub fn fold(design: Design) -> Airframe<F32> {
   }
 }
 
-fn base_drag(design: Design, wing: Wing) -> F64 {
+inline fn base_drag(design: Design, wing: Wing) -> F64 {
   keel_area = metres(design, :keel_depth) * wing.length
   winglet_area = metres(design, :winglet_height) * wing.tip_length
   friction = 0.009 * (wing.area() + keel_area + 2.0 * winglet_area) / wing.area()
@@ -129,7 +129,7 @@ fn base_drag(design: Design, wing: Wing) -> F64 {
   friction + weaving + nose + clip + elevators
 }
 
-pub fn Throw.of(design: Design) -> Throw {
+pub inline fn Throw.of(design: Design) -> Throw {
   keel = metres(design, :keel_depth)
   grip = keel / (keel + 0.004)  // A shallow keel slips from the fingers.
   rise = sine(radians(design, :throw_angle))
@@ -140,15 +140,15 @@ pub fn Throw.of(design: Design) -> Throw {
   }
 }
 
-fn metres(design: Design, feature: Feature) -> F64 { design.get(feature) / 1000.0 }
-fn kilograms(design: Design, feature: Feature) -> F64 { design.get(feature) / 1000.0 }
-fn fraction(design: Design, feature: Feature) -> F64 { design.get(feature) / 100.0 }
-fn radians(design: Design, feature: Feature) -> F64 { design.get(feature) * (pi / 180.0) }
-fn squared(x: F64) -> F64 { x * x }
+inline fn metres(design: Design, feature: Feature) -> F64 { design.get(feature) / 1000.0 }
+inline fn kilograms(design: Design, feature: Feature) -> F64 { design.get(feature) / 1000.0 }
+inline fn fraction(design: Design, feature: Feature) -> F64 { design.get(feature) / 100.0 }
+inline fn radians(design: Design, feature: Feature) -> F64 { design.get(feature) * (pi / 180.0) }
+inline fn squared(x: F64) -> F64 { x * x }
 
 // A Taylor series that's good to 60 degrees. The library's `sin` only promises to be close, so a
 // later compiler could change its last bit, and with it every champion.
-fn sine(angle: F64) -> F64 {
+inline fn sine(angle: F64) -> F64 {
   var series = 1.0
   for divisor in [110.0, 72.0, 42.0, 20.0, 6.0] { series = 1.0 - series * squared(angle) / divisor }
   angle * series

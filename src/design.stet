@@ -29,15 +29,56 @@ pub fn Feature.allows(self, value: F64) -> Bool {
   @low <= value <= @high and (not @is_whole or value == value.round())
 }
 
+inline fn Feature.nearest(self, wanted: F64) -> F64 {
+  in_range = wanted.clamp(@low, @high)
+  if @is_whole { in_range.round() } else { in_range }
+}
+
 // Returns the foldable design that's closest to these values.
 pub fn Design.nearest(wanted: Values) -> Design {
   var values = copy wanted
-  for i, feature in Feature.all {
-    in_range = wanted[i].clamp(feature.low, feature.high)
-    values[i] = if feature.is_whole { in_range.round() } else { in_range }
-  }
-
+  for i, feature in Feature.all { values[i] = feature.nearest(wanted[i]) }
   Design { values }
 }
 
-pub fn Design.get(self, feature: Feature) -> F64 { @values[Int(feature)] }
+pub inline fn Design.get(self, feature: Feature) -> F64 { @values[Int(feature)] }
+
+// Designs are made and flown this many at a time, one in each vector lane.
+pub const lanes = 16
+
+pub type Lane = Int where 0 <= it < lanes
+
+// A row for each feature, with a number for each lane.
+pub type ValueRows = [[F64; lanes]; feature_count]
+
+pub type Designs { rows: ValueRows }
+
+pub inline fn Designs.nearest(wanted: ValueRows) -> Designs {
+  var rows = copy wanted
+  for i in 0..feature_count {
+    feature = Feature.all[i]
+    for lane in 0..lanes { rows[i][lane] = feature.nearest(wanted[i][lane]) }
+  }
+
+  Designs { rows }
+}
+
+// A loop here would stop the caller's loop over the lanes from being vectorized.
+pub inline fn Designs.get(self, lane: Lane) -> Design {
+  Design {
+    values: [
+      @rows[0][lane],
+      @rows[1][lane],
+      @rows[2][lane],
+      @rows[3][lane],
+      @rows[4][lane],
+      @rows[5][lane],
+      @rows[6][lane],
+      @rows[7][lane],
+      @rows[8][lane],
+      @rows[9][lane],
+      @rows[10][lane],
+      @rows[11][lane],
+    ],
+  }
+}

@@ -1,7 +1,8 @@
 // A separable evolution strategy. Each generation tries random changes to one design, moves it
 // toward those that flew best, and widens or narrows the search for each feature.
 import random
-import ./design { Design, Feature, Values, feature_count }
+import cpu/simd512
+import ./design { Design, Designs, Feature, ValueRows, Values, feature_count, lanes }
 import ./flight { Plane, Score }
 import ./ranking { Report }
 
@@ -40,6 +41,21 @@ pub fn Replica.trial_design(self, trial: Size) -> Design {
   var values = copy @centre
   for i in 0..feature_count { values[i] += @spread[i] * change[i] }
   Design.nearest(values)
+}
+
+// Returns the designs that have this trial number and those after it.
+pub simd fn Replica.trial_designs(self, first: Size) -> Designs {
+  tested claim every lane in 0..lanes { identical(result.get(lane), @trial_design(first + lane)) }
+
+  simd512.enable()
+  var trials: [Size; lanes] = [0; lanes]
+  for lane in 0..lanes { trials[lane] = first + lane }
+  var rows = perturbations(@seed, @generation + 1, trials)
+  for i in 0..feature_count {
+    for lane in 0..lanes { rows[i][lane] = @centre[i] + @spread[i] * rows[i][lane] }
+  }
+
+  Designs.nearest(rows)
 }
 
 // Returns the search after the coming generation, given all of its reports in any order.
@@ -118,23 +134,36 @@ fn Replica.champion_after(self, ranked: [Report]) -> Champion {
   }
 }
 
-// Returns a bell-shaped number for each feature, with a mean of 0 and a variance of 1. Each is the
-// sum of four 16-bit numbers, since the last bits of the library's `normal` may change.
+// Returns a random change for each feature.
 fn perturbation(seed: u64, generation: Size, trial: Size) -> Values {
-  mean = 131_070.0
-  deviation = 37_837.227
   var rng = generator(seed, generation, trial), change = [0.0; feature_count]
-  for edit value in change {
-    bits = rng.next()
-    sum = (bits & 0xffff) + ((bits >> 16) & 0xffff) + ((bits >> 32) & 0xffff) + (bits >> 48)
-    value = (F64(sum) - mean) / deviation
-  }
-
+  for edit value in change { value = bell_shaped(rng.next()) }
   change
 }
 
+// Returns a trial's perturbation in each lane.
+simd fn perturbations(seed: u64, generation: Size, trials: [Size; lanes]) -> ValueRows {
+  simd512.enable()
+  var rngs = [random.new(0); lanes], rows = [[0.0; lanes]; feature_count]
+  for lane in 0..lanes { rngs[lane] = generator(seed, generation, trials[lane]) }
+  for i in 0..feature_count {
+    for lane in 0..lanes { rows[i][lane] = bell_shaped(rngs[lane].next()) }
+  }
+
+  rows
+}
+
+// Turns random bits into a number with a mean of 0 and a variance of 1. It's the sum of four 16-bit
+// numbers, since the last bits of the library's `normal` may change.
+inline fn bell_shaped(bits: u64) -> F64 {
+  mean = 131_070.0
+  deviation = 37_837.227
+  sum = (bits & 0xffff) + ((bits >> 16) & 0xffff) + ((bits >> 32) & 0xffff) + (bits >> 48)
+  (F64(sum) - mean) / deviation
+}
+
 // Each trial has a generator of its own, so any worker can make it again without being sent it.
-fn generator(seed: u64, generation: Size, trial: Size) -> random.Rng {
+inline fn generator(seed: u64, generation: Size, trial: Size) -> random.Rng {
   var generations = random.stream(seed, generation)
   random.stream(generations.next(), trial)
 }

@@ -56,3 +56,12 @@ test "a generation in which every flight blows up changes nothing" {
   start = Replica.new(1)
   expect start.learned(reports_by(start, 9, _ => :blew_up)) == Replica { ..start, generation: 1 }
 }
+
+test "designs that are made in lanes are the plain ones" (seed: u64, first: u32) {
+  replica = Replica.new(seed)
+  designs = replica.trial_designs(first)
+  for lane in 0..lanes {
+    plain = replica.trial_design(Int(first) + lane)
+    expect designs.get(lane).values.map(x => x.bits()) == plain.values.map(x => x.bits())
+  }
+}

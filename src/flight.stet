@@ -33,7 +33,7 @@ pub data Motion<T, Count> {
 
 pub data Plane { frame: Airframe<F32>, motion: Motion<F32, u32> }
 
-pub fn Plane.thrown(design: Design) -> Plane {
+pub inline fn Plane.thrown(design: Design) -> Plane {
   throw = Throw.of(design)
   motion = Motion {
     x: F32(0),

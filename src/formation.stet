@@ -8,13 +8,11 @@
 // after each burst of steps either vouches for a flight or leaves it to the flight module to judge.
 import masks
 import ./airframe { Airframe }
+import ./design { Designs, Lane, lanes }
 import ./flight { Motion, Plane, Score, energy_slack, gravity, max_steps, step_seconds }
-
-pub const lanes = 16
 
 const seconds: F32 = step_seconds
 
-pub type Lane = Int where 0 <= it < lanes
 type Row = [F32; lanes]
 
 // The plain check allows a rise of `energy_slack` from any step to any later one. A flight whose
@@ -43,7 +41,7 @@ data Workings {
 
 // A plane in a lane. `gained` is at least the sum of all the rises in its energy. Its energy limit
 // is left as it was thrown, and its steps are counted in whole bursts.
-pub type Flyer { plane: Plane, gained: F32 }
+pub type Flyer { pub readonly plane: Plane, gained: F32 }
 
 // The plane has to be one that's just been thrown.
 pub inline fn Flyer.new(plane: Plane) -> Flyer {
@@ -167,7 +165,7 @@ pub inline fn Formation.begin_burst(edit self) {
 }
 
 // Ends a burst of steps. Returns a bit for each lane, which is set if it has no more flying to do.
-pub simd fn Formation.audit(edit self, steps: u16) -> u16 {
+pub inline fn Formation.audit(edit self, steps: u16) -> u16 {
   @run(:speed)  // This measures the last step's rise.
   for lane in 0..lanes {
     @gained[lane] += 0.5 * F32(steps) * @work.largest_rise[lane]
@@ -207,6 +205,15 @@ pub fn Formation.empty() -> Formation {
       steps: [u32(0); lanes],
     },
   }
+}
+
+// Folds and throws a plane in each lane.
+pub simd fn Formation.line_up(edit self, designs: Designs) {
+  tested claim every lane in 0..lanes {
+    identical(@flyer(lane).plane, Plane.thrown(designs.get(lane)))
+  }
+
+  for lane in 0..lanes { @put(lane, Flyer.new(Plane.thrown(designs.get(lane)))) }
 }
 
 const nobody = Formation.empty().flyer(0)

@@ -1,6 +1,8 @@
 // Flies many planes at once, in formations. Each gets exactly the score that it would get alone.
+import hint
+import ./design { lanes }
 import ./flight { Plane, Score }
-import ./formation { Flyer, Formation, Stage, lanes }
+import ./formation { Flyer, Formation, Stage }
 
 // This many formations fit in a core's fastest cache.
 const most_formations = 16
@@ -26,77 +28,92 @@ type Squadron {
   flying: Seats = 0,
 }
 
-// The planes have to be ones that have just been thrown.
-pub fn scores(planes: [Plane]) -> List<Score> {
-  // This is the score that `flight.fly` gives.
-  tested claim result.size == planes.size
-  tested claim every i in 0..planes.size { result[i] == planes[i].at_rest().score() }
+// Flies the planes numbered 0 to `count - 1`, and reports each one's number with the score that
+// `flight.fly` would give it. They land in any order.
+//
+// Planes are only made as there's room for them. `line_up` fills a formation with the plane that
+// has the given number and those after it, and any past the last one are ignored.
+pub fn fly_all(count: Size, line_up: fn(Size, edit Formation), report: fn(Size, Score)) {
+  var squadron = Squadron {}, launched: Size = min(count, seats), waiting = Formation.empty()
+  squadron.flying = launched
+  for position in 0..squadron.in_use() {
+    line_up(position * lanes, edit squadron.formations[position])
+  }
 
-  var squadron = Squadron {}, results = List<Score>.filled(planes.size, :blew_up)
-  var launched: Size = 0
-  while launched < planes.size or squadron.flying > 0 {
-    while launched < planes.size and squadron.flying < seats {
-      squadron.launch(launched, planes[launched])
-      launched += 1
-    }
+  for seat in 0..launched { squadron.numbers[seat] = seat }
+  for seat in launched..squadron.in_use() * lanes { squadron.clear(seat) }
 
-    squadron.fly_burst()
+  while squadron.flying > 0 {
+    stopped = squadron.fly_burst()
 
-    // Going backward, the plane that moves into a seat has already been looked at.
+    // Going backward, a plane that's moved up from the last seat has already been looked at.
     for position in reverse 0..squadron.in_use() {
-      var stopped = squadron.formations[position].audit(burst_steps)
-      while stopped != 0 {
-        lane = lanes - 1 - stopped.leading_zeros()
-        stopped ^= u16(1) << lane
+      var left = stopped[position]
+      while left != 0 {
+        lane = lanes - 1 - left.leading_zeros()
+        left ^= u16(1) << lane
         seat = position * lanes + lane
-        if seat < squadron.flying {
-          number = squadron.numbers[seat]
-          results[number] = squadron.flyer(seat).score() else flight.fly(planes[number]).score
+        if seat >= squadron.flying { continue }
+
+        number = squadron.numbers[seat]
+        report(number, squadron.flyer(seat).score() else score_alone(number, line_up))
+        if launched == count {
           squadron.remove(seat)
+          continue
         }
+
+        if launched % lanes == 0 { line_up(launched, edit waiting) }
+        squadron.put(seat, launched, waiting.flyer(launched % lanes))
+        launched += 1
       }
     }
   }
+}
 
-  results
+fn score_alone(number: Size, line_up: fn(Size, edit Formation)) -> Score {
+  hint.no_inline()
+  var again = Formation.empty()
+  line_up(number, edit again)
+  flight.fly(again.flyer(0).plane).score
 }
 
 fn Squadron.in_use(self) -> Formations { @flying.ceil_div(lanes) }
-fn Squadron.flyer(self, seat: Seat) -> Flyer { @formations[seat / lanes].flyer(seat % lanes) }
 
-fn Squadron.launch(edit self, number: Size, plane: Plane) {
-  require @flying < seats
+inline fn Squadron.flyer(self, seat: Seat) -> Flyer {
+  @formations[seat / lanes].flyer(seat % lanes)
+}
 
-  @formations[@flying / lanes].put(@flying % lanes, Flyer.new(plane))
-  @numbers[@flying] = number
-  @flying += 1
+fn Squadron.clear(edit self, seat: Seat) { @formations[seat / lanes].clear(seat % lanes) }
+
+inline fn Squadron.put(edit self, seat: Seat, number: Size, flyer: Flyer) {
+  @formations[seat / lanes].put(seat % lanes, flyer)
+  @numbers[seat] = number
 }
 
 // The last plane takes the seat.
 fn Squadron.remove(edit self, seat: Seat) {
   require seat < @flying
 
-  last = @flying - 1
-  @formations[seat / lanes].put(seat % lanes, @flyer(last))
-  @numbers[seat] = @numbers[last]
-  @formations[last / lanes].clear(last % lanes)
-  @flying = last
+  @flying -= 1
+  if seat != @flying { @put(seat, @numbers[@flying], @flyer(@flying)) }
+  @clear(@flying)
 }
 
-fn Squadron.fly_burst(edit self) {
+// Returns each formation's audit.
+simd fn Squadron.fly_burst(edit self) -> [u16; most_formations] {
   count = @in_use()
-  for edit formation in @formations[..count] { formation.begin_burst() }
-  if count >= least_for_relay {
-    @fly_relay(count, burst_steps)
-  } else {
-    @fly_abreast(count, burst_steps)
-  }
+  for position in 0..count { @formations[position].begin_burst() }
+  if count >= least_for_relay { @fly_relay(count) } else { @fly_abreast(count) }
+
+  var stopped = [u16(0); most_formations]
+  for position in 0..count { stopped[position] = @formations[position].audit(burst_steps) }
+  stopped
 }
 
 // A step is one long chain of operations, each waiting for the last. So in each turn of the main
 // loop, seven formations are at seven different stages, and the core always has work that's ready.
-simd fn Squadron.fly_relay(edit self, count: Formations, steps: Size) {
-  require count >= least_for_relay, steps >= 1
+simd fn Squadron.fly_relay(edit self, count: Formations) {
+  require count >= least_for_relay
 
   @run(:speed, 0, 6)
   @run(:airflow, 0, 5)
@@ -107,7 +124,7 @@ simd fn Squadron.fly_relay(edit self, count: Formations, steps: Size) {
 
   // These are the formations that the stages have just been run on, in the stages' order.
   var at: [Position; 7] = [5, 4, 3, 2, 1, 0, 0]
-  for _ in 6..steps * count {
+  for _ in 6..burst_steps * count {
     at = [if at[0] + 1 < count { at[0] + 1 } else { 0 }, at[0], at[1], at[2], at[3], at[4], at[5]]
 
     // Any order gives the same answers. This was the fastest, as it spreads out the divisions.
@@ -130,9 +147,9 @@ simd fn Squadron.fly_relay(edit self, count: Formations, steps: Size) {
 
 // With too few formations for a relay, they all go through the stages together. A step's first two
 // stages overlap the end of the one before, and only change the workings.
-simd fn Squadron.fly_abreast(edit self, count: Formations, steps: Size) {
+simd fn Squadron.fly_abreast(edit self, count: Formations) {
   @run_both(:speed, :airflow, count)
-  for _ in 0..steps {
+  for _ in 0..burst_steps {
     @run_both(:attack, :stall, count)
     @run(:coefficients, 0, count)
     @run_both(:forces, :speed, count)

@@ -1,6 +1,24 @@
 import random
 import ./samples { Defect, Dials, altered, dialed, glider, spoiled }
 
+fn scores(planes: [Plane]) -> List<Score> {
+  var reported = List<Score?>.filled(planes.size, none)
+  fly_all(
+    planes.size,
+    (first, edit formation) => {
+      for lane, plane in planes[first..].first_items(lanes) {
+        formation.put(lane, Flyer.new(plane))
+      }
+    },
+    (number, score) => {
+      expect reported[number] is none
+      reported[number] = score
+    },
+  )
+
+  reported.map(score => score else panic("a plane wasn't reported"))
+}
+
 fn plain_scores(planes: [Plane]) -> List<Score> { planes.map(plane => flight.fly(plane).score) }
 
 test "planes score as they do alone" (designs: List<Dials>) {

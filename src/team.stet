@@ -96,10 +96,15 @@ fn share_start(trials: Trials, workers: Workers, worker: Size) -> Size {
 
 fn fly_share(replica: Replica, start: Size, end: Size) -> List<Report> {
   require start <= end
-  claim result.size == end - start
-  claim every i, report in result { report == report_alone(replica, start + i) }
+  tested claim result.size == end - start
+  tested claim every i, report in result { report == report_alone(replica, start + i) }
 
-  planes = List.filled_by(end - start, i => Plane.thrown(replica.trial_design(start + i)))
-  scores = squadron.scores(planes)
-  List.filled_by(end - start, i => Report { trial: start + i, score: scores[i] })
+  var reports = List.filled(end - start, Report { trial: 0, score: :blew_up })
+  squadron.fly_all(
+    end - start,
+    (i, edit formation) => formation.line_up(replica.trial_designs(start + i)),
+    (i, score) => { reports[i] = Report { trial: start + i, score } },
+  )
+
+  reports
 }
