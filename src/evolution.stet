@@ -4,7 +4,7 @@ import random
 import cpu/simd512
 import ./design { Design, Designs, Feature, ValueRows, Values, feature_count, lanes }
 import ./flight { Plane, Score }
-import ./ranking { Report }
+import ./ranking { Report, score_of, trial_of }
 
 // A feature's spread starts at this share of its range, and never grows past it.
 const widest_spread = 0.2
@@ -62,12 +62,12 @@ pub simd fn Replica.trial_designs(self, first: Size) -> Designs {
 pub fn Replica.learned(self, reports: [Report]) -> Replica {
   // The title is never lost to a worse plane, and no flight is overlooked.
   claim not ranking.beats(@champion.score, result.champion.score)
-  claim every report in reports { not ranking.beats(report.score, result.champion.score) }
+  claim every report in reports { not ranking.beats(score_of(report), result.champion.score) }
 
   // A new champion is the very design that earned its score.
   claim identical(result.champion, @champion) or any report in reports {
-    result.champion.score == report.score
-      and identical(result.champion.design, @trial_design(report.trial))
+    result.champion.score == score_of(report)
+      and identical(result.champion.design, @trial_design(trial_of(report)))
   }
 
   @learned_from_ranking(ranking.rank(reports))
@@ -112,13 +112,19 @@ fn Replica.learned_from_ranking(self, ranked: [Report]) -> Replica {
 fn Replica.weighted_sums(self, ranked: [Report]) -> (Values, Values) {
   parents = ranked.size.ceil_div(4)
   var shift = [0.0; feature_count], widening = [0.0; feature_count]
-  for place, report in ranked[..parents] {
-    if report.score is :blew_up { break }  // So did all the rest, and they have nothing to teach.
-    weight = 2.0 * F64(parents - place) / (F64(parents) * F64(parents + 1))
-    change = perturbation(@seed, @generation + 1, report.trial)
-    for i in 0..feature_count {
-      shift[i] += weight * change[i]
-      widening[i] += weight * (change[i] * change[i] - 1.0)
+  for first in 0..parents by lanes {
+    batch = ranked[first..min(first + lanes, parents)]
+    var trials: [Size; lanes] = [0; lanes]
+    for lane, report in batch { trials[lane] = trial_of(report) }
+    changes = perturbations(@seed, @generation + 1, trials)
+    for lane, report in batch {
+      if score_of(report) is :blew_up { break }  // So did the rest, and they have nothing to teach.
+      weight = 2.0 * F64(parents - (first + lane)) / (F64(parents) * F64(parents + 1))
+      for i in 0..feature_count {
+        change = changes[i][lane]
+        shift[i] += weight * change
+        widening[i] += weight * (change * change - 1.0)
+      }
     }
   }
 
@@ -127,8 +133,12 @@ fn Replica.weighted_sums(self, ranked: [Report]) -> (Values, Values) {
 
 // A champion keeps its title in a tie.
 fn Replica.champion_after(self, ranked: [Report]) -> Champion {
-  if ranked.first() is some(best) and ranking.beats(best.score, @champion.score) {
-    Champion { design: @trial_design(best.trial), score: best.score, generation: @generation + 1 }
+  if ranked.first() is some(best) and ranking.beats(score_of(best), @champion.score) {
+    Champion {
+      design: @trial_design(trial_of(best)),
+      score: score_of(best),
+      generation: @generation + 1,
+    }
   } else {
     @champion
   }

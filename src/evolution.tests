@@ -1,5 +1,7 @@
+import ./ranking { report_of }
+
 fn reports_by(replica: Replica, count: Size, judge: fn(Design) -> Score) -> List<Report> {
-  List.filled_by(count, trial => Report { trial, score: judge(replica.trial_design(trial)) })
+  List.filled_by(count, trial => report_of(u32(trial), judge(replica.trial_design(trial))))
 }
 
 test "perturbations have a mean of 0 and a variance of 1" {
@@ -37,7 +39,7 @@ test "the search closes in on whatever scores best" {
 
 test "the design moves by the best quarter's perturbations, weighted by rank" {
   before = Replica.new(5)
-  after = before.learned(List.filled_by(8, trial => Report { trial, score: :landed(trial) }))
+  after = before.learned(List.filled_by(8, trial => report_of(u32(trial), :landed(trial))))
   for i, feature in Feature.all {
     step = 2.0 / 3.0 * perturbation(5, 1, 7)[i] + 1.0 / 3.0 * perturbation(5, 1, 6)[i]
     wanted = before.centre[i] + before.spread[i] * step
@@ -64,4 +66,34 @@ test "designs that are made in lanes are the plain ones" (seed: u64, first: u32)
     plain = replica.trial_design(Int(first) + lane)
     expect designs.get(lane).values.map(x => x.bits()) == plain.values.map(x => x.bits())
   }
+}
+
+// The plain version makes one perturbation at a time.
+fn plain_sums(replica: Replica, ranked: [Report]) -> (Values, Values) {
+  parents = ranked.size.ceil_div(4)
+  var shift = [0.0; feature_count], widening = [0.0; feature_count]
+  for place, report in ranked[..parents] {
+    if score_of(report) is :blew_up { break }
+    weight = 2.0 * F64(parents - place) / (F64(parents) * F64(parents + 1))
+    change = perturbation(replica.seed, replica.generation + 1, trial_of(report))
+    for i in 0..feature_count {
+      shift[i] += weight * change[i]
+      widening[i] += weight * (change[i] * change[i] - 1.0)
+    }
+  }
+
+  (shift, widening)
+}
+
+test "the sums are the plain ones, however many flights landed" (seed: u64, count: u8, landed: u8) {
+  var rng = random.new(seed)
+  ranked = ranking.rank(List.filled_by(count, trial => {
+    report_of(u32(trial), if trial < landed / 2 { :landed(rng.below(50)) } else { :blew_up })
+  }))
+
+  replica = Replica.new(seed)
+  (shift, widening) = replica.weighted_sums(ranked)
+  (plain_shift, plain_widening) = plain_sums(replica, ranked)
+  expect shift.map(x => x.bits()) == plain_shift.map(x => x.bits())
+  expect widening.map(x => x.bits()) == plain_widening.map(x => x.bits())
 }

@@ -1,8 +1,35 @@
 // Puts a generation's flights in order, in a way that doesn't depend on who reported first.
+import sorted/numbers
 import ./flight { Score }
 
-// This is all that one worker tells another about a flight.
-pub data Report { trial: Size, score: Score }
+// This is all that one worker tells another about a flight. The top half says how far it fell short
+// of `farthest`, and the bottom half is its trial number, so a smaller report is a better one.
+pub type Report = u64
+
+const half = 1 << 32
+
+// This is over 2,000 km. A throw's energy can't carry a plane 3 km in the time that's allowed.
+const farthest = 1 << 31
+const blown_up = half - 1
+
+pub fn report_of(trial: u32, score: Score) -> Report {
+  require if score is :landed(millimetres) { farthest - blown_up < millimetres <= farthest }
+  claim trial_of(result) == trial and score_of(result) == score
+
+  shortfall = match score {
+    :landed(millimetres) => farthest - millimetres
+    :blew_up => blown_up
+  }
+
+  u64(shortfall) * half + trial
+}
+
+pub fn trial_of(report: Report) -> u32 { u32(report % half) }
+
+pub fn score_of(report: Report) -> Score {
+  shortfall = Int(report / half)
+  if shortfall == blown_up { :blew_up } else { :landed(farthest - shortfall) }
+}
 
 pub fn beats(a: Score, b: Score) -> Bool {
   match (a, b) {
@@ -13,8 +40,8 @@ pub fn beats(a: Score, b: Score) -> Bool {
 }
 
 // The trial number breaks ties, so of any two different reports, exactly one is ahead.
-fn is_ahead(a: Report, b: Report) -> Bool {
-  beats(a.score, b.score) or (a.score == b.score and a.trial < b.trial)
+spec fn is_ahead(a: Report, b: Report) -> Bool {
+  beats(score_of(a), score_of(b)) or (score_of(a) == score_of(b) and trial_of(a) < trial_of(b))
 }
 
 // Returns the reports with the best first.
@@ -23,7 +50,7 @@ pub fn rank(reports: [Report]) -> List<Report> {
   claim result.sorted((a, b) => is_ahead(a, b))
 
   var ranked = copy reports
-  ranked.sort_with((a, b) => is_ahead(a, b))
+  numbers.sort_u64s(edit ranked)
   ranked
 }
 
@@ -40,7 +67,7 @@ pub proof fn arrival_order_is_ignored(one_order: [Report], another: [Report]) {
 pub proof fn nothing_worse_ranks_higher(reports: [Report], higher: Int, lower: Int) {
   require 0 <= higher < lower < reports.size
 
-  claim if rank(reports)[lower].score is :landed(distance) {
-    rank(reports)[higher].score is :landed(farther) and farther >= distance
+  claim if score_of(rank(reports)[lower]) is :landed(distance) {
+    score_of(rank(reports)[higher]) is :landed(farther) and farther >= distance
   }
 }

@@ -6,7 +6,7 @@
 import parallel
 import ./evolution { Champion, Replica }
 import ./flight { Plane }
-import ./ranking { Report }
+import ./ranking { Report, report_of, score_of }
 import ./squadron
 
 // The number of flights in each generation.
@@ -35,7 +35,7 @@ pub spec fn reports_alone(replica: Replica, trials: Trials) -> [Report] {
 }
 
 pub spec fn report_alone(replica: Replica, trial: Size) -> Report {
-  Report { trial, score: Plane.thrown(replica.trial_design(trial)).at_rest().score() }
+  report_of(u32(trial), Plane.thrown(replica.trial_design(trial)).at_rest().score())
 }
 
 // A worker that would have no trial to fly isn't started.
@@ -58,7 +58,7 @@ pub fn Team.breed_generation(edit self) {
 
   // No flight of this generation, and no earlier champion, beats the champion.
   claim every report in reports_alone((old self).replica(), @trials) {
-    not ranking.beats(report.score, @champion().score)
+    not ranking.beats(score_of(report), @champion().score)
   }
 
   claim not ranking.beats((old self).champion().score, @champion().score)
@@ -68,21 +68,13 @@ pub fn Team.breed_generation(edit self) {
 }
 
 fn Team.fly_trials(self) -> List<Report> {
-  claim result == reports_alone(@replica(), @trials)
+  tested claim result == reports_alone(@replica(), @trials)
 
-  shares = parallel.filled_by(@size(), worker => {
-    start = share_start(@trials, @size(), worker)
-    end = share_start(@trials, @size(), worker + 1)
-    fly_share(@workers[worker], start, end)
+  var reports = List<Report>.filled(@trials, 0)
+  starts = List.filled_by(@size() + 1, worker => share_start(@trials, @size(), worker))
+  parallel.parts(edit reports, starts, (worker, edit share) => {
+    fly_share(@workers[worker], starts[worker], edit share)
   })
-
-  var reports = List<Report>()
-  for worker, share in shares {
-    invariant reports.size == share_start(@trials, @size(), worker)
-    invariant every trial, report in reports { report == report_alone(@replica(), trial) }
-
-    reports.extend(share)
-  }
 
   reports
 }
@@ -94,17 +86,13 @@ fn share_start(trials: Trials, workers: Workers, worker: Size) -> Size {
   worker * (trials / workers) + min(worker, trials % workers)
 }
 
-fn fly_share(replica: Replica, start: Size, end: Size) -> List<Report> {
-  require start <= end
-  tested claim result.size == end - start
-  tested claim every i, report in result { report == report_alone(replica, start + i) }
+// Fills in the reports of the trials from `start` on.
+fn fly_share(replica: Replica, start: Size, edit reports: [Report]) {
+  tested claim every i, report in reports { report == report_alone(replica, start + i) }
 
-  var reports = List.filled(end - start, Report { trial: 0, score: :blew_up })
   squadron.fly_all(
-    end - start,
+    reports.size,
     (i, edit formation) => formation.line_up(replica.trial_designs(start + i)),
-    (i, score) => { reports[i] = Report { trial: start + i, score } },
+    (i, score) => { reports[i] = report_of(u32(start + i), score) },
   )
-
-  reports
 }

@@ -8,7 +8,7 @@ fn plain_generation(replica: Replica, trials: Size) -> Replica {
   var reports = List<Report>()
   for trial in 0..trials {
     score = flight.fly(Plane.thrown(replica.trial_design(trial))).score
-    reports.push(Report { trial, score })
+    reports.push(report_of(u32(trial), score))
   }
 
   replica.learned(reports)
@@ -33,7 +33,7 @@ test "the champion flies its score again, and no trial went farther" (seed: u64,
 
   champion = team.champion()
   expect flight.fly(Plane.thrown(champion.design)).score == champion.score
-  expect not reports.any(report => ranking.beats(report.score, champion.score))
+  expect not reports.any(report => ranking.beats(score_of(report), champion.score))
 }
 
 test "shares are even" {
