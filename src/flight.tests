@@ -1,5 +1,6 @@
 import ./samples { Defect, Dials, altered, dialed, glider, spoiled }
-import ./team { Team }
+import ./team
+import ./evolution { Replica }
 
 fn metres_flown(plane: Plane) -> F64 {
   :landed(millimetres) = fly(plane).score else panic("the flight blew up")
@@ -59,9 +60,8 @@ test "every design lands, and never climbs higher than its throw allows" (dials:
 
 // Evolution is better than any random test at finding a simulation's errors.
 test "a bred champion loses energy all the way, and flies as far in finer steps" {
-  var team = Team.new(each(1, 2, 42), 32, 1)
-  for _ in 0..12 { team.breed_generation() }
-  thrown = Plane.thrown(team.champion().design)
+  bred = team.breed(Replica.new(each(1, 2, 42)), 12, 32, 1, 1, _ => {})
+  thrown = Plane.thrown(bred[0].champion.design)
 
   var plane = copy thrown
   while plane.is_aloft() {

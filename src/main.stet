@@ -8,9 +8,10 @@ import cores
 import io
 import system
 import ./display
+import ./evolution { Replica }
 import ./flight { Plane }
 import ./pedigree { Generations, Pedigree, Recipe }
-import ./team { Team, Trials, Workers, bred_alone, is_earned }
+import ./team { Trials, Workers, bred_alone, is_earned }
 
 // Evolves paper aeroplanes in simulated flight.
 type Command =
@@ -51,29 +52,33 @@ fn breed(seed: u64, options: Breed) -> u8 {
 // Prints its progress as it goes.
 fn evolve(recipe: Recipe, workers: Workers) -> Pedigree {
   // The right side doesn't mention the workers, so their number can't matter.
-  claim identical(
+  tested claim identical(
     result.champion,
     bred_alone(recipe.seed, recipe.trials, recipe.generations).champion,
   )
-  claim is_earned(result.champion)
+  tested claim is_earned(result.champion)
 
   start = Clock.monotonic()
-  var team = Team.new(recipe.seed, recipe.trials, workers)
+  ancestor = Replica.new(recipe.seed)
   Console.print("{display.heading(recipe)}\n")
-  Console.print(display.progress(0, team.champion().score))
-  for finished in 0..Int(recipe.generations) {
-    invariant identical(team.replica(), bred_alone(recipe.seed, recipe.trials, finished))
+  Console.print(display.progress(0, ancestor.champion.score))
+  copies = team.breed(
+    ancestor,
+    recipe.generations,
+    recipe.trials,
+    workers,
+    cores.count(),
+    replica => {
+      if display.is_milestone(replica.generation) or replica.generation == recipe.generations {
+        Console.print(display.progress(replica.generation, replica.champion.score))
+      }
+    },
+  )
 
-    team.breed_generation()
-    generation = finished + 1
-    if display.is_milestone(generation) or generation == recipe.generations {
-      Console.print(display.progress(generation, team.champion().score))
-    }
-  }
-
+  if not copies.all(replica => replica == copies[0]) { panic("the workers' copies disagree") }
   seconds = (Clock.monotonic() - start).float_seconds()
-  io.print_error("Bred by {team.size().with_noun("worker", "workers")} in {seconds.to_fixed(2)} s")
-  Pedigree { recipe, champion: team.champion() }
+  io.print_error("Bred by {copies.size.with_noun("worker", "workers")} in {seconds.to_fixed(2)} s")
+  Pedigree { recipe, champion: copies[0].champion }
 }
 
 fn fly(file: cli.File) -> u8 {

@@ -1,22 +1,38 @@
 // Shares a search among workers. Each has its own copy of the design, and they exchange only trial
 // numbers and scores.
 //
-// A generation is two parallel loops, with a pass for each worker. The first flies the trials and
-// the second learns from them, so no worker goes ahead before it has every report.
-import parallel
+// There's a thread for each worker, up to the number of cores. Beyond that, the workers of a thread
+// take turns. In each generation a thread flies its share, posts its reports on the board, waits
+// for everyone else's, and learns from them all.
+import cores
+import ./board { Board, Share }
+import ./design { lanes }
 import ./evolution { Champion, Replica }
 import ./flight { Plane }
-import ./ranking { Report, report_of, score_of }
+import ./ranking { Report, report_of }
 import ./squadron
 
 // The number of flights in each generation.
 pub type Trials = u32 where it >= 1
 pub type Workers = Int where it >= 1
 
-pub type Team { pub readonly trials: Trials, workers: List<Replica> } where workers.size >= 1
+// Waking a thread can take a tenth of a generation, so one stays awake this long before it sleeps.
+const patience = 1ms
+
+locked port Notices = Board { share, post, has_finished, reports }
+
+// The workers' copies as the search ends.
+type Finishers { replicas: List<Replica> = [] }
+
+fn Finishers.add(edit self, replicas: [Replica]) { @replicas.extend(replicas) }
+fn Finishers.all(self) -> List<Replica> { @replicas }
+
+locked port Finish = Finishers { add, all }
+
+// The workers on one thread.
+type Crew { workers: List<Replica> } where workers.size >= 1
   // The copies agree to the last bit.
   claim every replica in @workers { identical(replica, @workers[0]) }
-  claim is_earned(@workers[0].champion)
 
 // Flying the champion again gives its score.
 pub spec fn is_earned(champion: Champion) -> Bool {
@@ -38,61 +54,63 @@ pub spec fn report_alone(replica: Replica, trial: Size) -> Report {
   report_of(u32(trial), Plane.thrown(replica.trial_design(trial)).at_rest().score())
 }
 
-// A worker that would have no trial to fly isn't started.
-pub fn Team.new(seed: u64, trials: Trials, workers: Workers) -> Team {
-  claim result.trials == trials and identical(result.replica(), Replica.new(seed))
+// Breeds on from `start`, and returns each worker's copy. As each generation ends, one worker shows
+// its own to `watch`. A worker that would have no trial to fly isn't started.
+pub fn breed(
+  start: Replica,
+  generations: Size,
+  trials: Trials,
+  workers: Workers,
+  core_count: Workers,
+  watch: concurrent fn(Replica),
+) -> List<Replica> {
+  hired = min(workers, Int(trials))
+  threads = min(hired, core_count)
+  with Notices = Board.new(trials, threads), Finish = Finishers {} {
+    cores.each(threads, thread => {
+      var crew = Crew { workers: List.filled((hired - thread).ceil_div(threads), start) }
+      for generation in 1..=generations {
+        Notices.post(crew.fly(Notices.share(thread)))
+        wait_for(generation)
+        crew.learn(Notices.reports())
+        if thread == 0 { watch(crew.workers[0]) }
+      }
 
-  Team { trials, workers: List.filled(min(workers, Int(trials)), Replica.new(seed)) }
-}
+      Finish.add(crew.workers)
+    })
 
-pub fn Team.size(self) -> Size { @workers.size }
-pub fn Team.replica(self) -> read Replica { @workers[0] }
-pub fn Team.champion(self) -> read Champion { @replica().champion }
-
-pub fn Team.breed_generation(edit self) {
-  claim @trials == old @trials
-  claim identical(
-    @replica(),
-    (old self).replica().learned(reports_alone((old self).replica(), @trials)),
-  )
-
-  // No flight of this generation, and no earlier champion, beats the champion.
-  claim every report in reports_alone((old self).replica(), @trials) {
-    not ranking.beats(score_of(report), @champion().score)
+    Finish.all()
   }
-
-  claim not ranking.beats((old self).champion().score, @champion().score)
-
-  reports = @fly_trials()
-  @workers.parallel_each((_, edit replica) => replica = replica.learned(reports))
 }
 
-fn Team.fly_trials(self) -> List<Report> {
-  tested claim result == reports_alone(@replica(), @trials)
+fn wait_for(generation: Size) {
+  start = Clock.monotonic()
+  while not Notices.has_finished(generation) {
+    if Clock.monotonic() - start > patience {
+      _ = board.generation_ended.wait_until(forever, () => Notices.has_finished(generation))
+    }
+  }
+}
 
-  var reports = List<Report>.filled(@trials, 0)
-  starts = List.filled_by(@size() + 1, worker => share_start(@trials, @size(), worker))
-  parallel.parts(edit reports, starts, (worker, edit share) => {
-    fly_share(@workers[worker], starts[worker], edit share)
-  })
+// The workers take turns to make a formation of planes, which all fly in one squadron.
+fn Crew.fly(self, share: Share) -> List<Report> {
+  tested claim result.size == share.size
+  tested claim every i, report in result { report == report_alone(@workers[0], share.start + i) }
+
+  var reports = List<Report>.filled(share.size, 0)
+  squadron.fly_all(
+    share.size,
+    (i, edit formation) => {
+      formation.line_up(@workers[i / lanes % @workers.size].trial_designs(share.start + i))
+    },
+    (i, score) => { reports[i] = report_of(u32(share.start + i), score) },
+  )
 
   reports
 }
 
-// The shares are runs of trial numbers, whose sizes differ by at most one.
-fn share_start(trials: Trials, workers: Workers, worker: Size) -> Size {
-  require worker <= workers
+fn Crew.learn(edit self, reports: [Report]) {
+  claim identical(@workers[0], (old self).workers[0].learned(reports))
 
-  worker * (trials / workers) + min(worker, trials % workers)
-}
-
-// Fills in the reports of the trials from `start` on.
-fn fly_share(replica: Replica, start: Size, edit reports: [Report]) {
-  tested claim every i, report in reports { report == report_alone(replica, start + i) }
-
-  squadron.fly_all(
-    reports.size,
-    (i, edit formation) => formation.line_up(replica.trial_designs(start + i)),
-    (i, score) => { reports[i] = report_of(u32(start + i), score) },
-  )
+  @workers = @workers.map(replica => replica.learned(reports))
 }

@@ -14,30 +14,43 @@ fn plain_generation(replica: Replica, trials: Size) -> Replica {
   replica.learned(reports)
 }
 
-test "every worker keeps up with the plain version" (seed: u64, trials: Few, workers: Few) {
-  var team = Team.new(seed, u32(trials), Int(workers)), plain = Replica.new(seed)
-  for _ in 0..2 {
-    team.breed_generation()
+test "every worker keeps up with the plain version" (
+  seed: u64,
+  trials: Few,
+  workers: Few,
+  core_count: Few,
+) {
+  start = Replica.new(seed)
+  var plain = copy start
+  for generations in 1..=2 {
+    copies = breed(start, generations, u32(trials), Int(workers), Int(core_count), _ => {})
     plain = plain_generation(plain, trials)
-    expect team.workers.all(replica => replica == plain)
-    expect champion_bits(team.champion()) == champion_bits(plain.champion)
+    expect copies.size == min(workers, trials)
+    expect copies.all(replica => replica == plain)
+    expect copies.all(replica => champion_bits(replica.champion) == champion_bits(plain.champion))
   }
 }
 
 test "the champion flies its score again, and no trial went farther" (seed: u64, trials: Few) {
-  var team = Team.new(seed, u32(trials), 3), reports = List<Report>()
+  var replica = Replica.new(seed), reports = List<Report>()
   for _ in 0..2 {
-    reports.append(team.fly_trials())
-    team.breed_generation()
+    reports.append(Crew { workers: [copy replica] }.fly(Share { start: 0, size: trials }))
+    replica = breed(replica, 1, u32(trials), 3, 3, _ => {})[0]
   }
 
-  champion = team.champion()
+  champion = replica.champion
   expect flight.fly(Plane.thrown(champion.design)).score == champion.score
-  expect not reports.any(report => ranking.beats(score_of(report), champion.score))
+  expect not reports.any(report => ranking.beats(ranking.score_of(report), champion.score))
 }
 
-test "shares are even" {
-  expect List.filled_by(5, worker => share_start(10, 4, worker)) == [0, 3, 6, 8, 10]
+test "the order in which the threads run changes nothing" {
+  start = Replica.new(3)
+  plain = plain_generation(plain_generation(plain_generation(start, 4), 4), 4)
+  simulate(only: [], () => {
+    expect breed(start, 3, 4, 4, 3, _ => {}) == List.filled(4, plain)
+  })
 }
 
-expect Team.new(1, 5, Int.max_value()).size() == 5
+test "there are never more workers than trials" {
+  expect breed(Replica.new(1), 1, 5, Int.max_value(), 4, _ => {}).size == 5
+}
