@@ -1,4 +1,47 @@
-test "shares are even" {
-  expect deal(10, 4).map(share => share.size) == [4, 2, 2, 2]
-  expect deal(512, 3).map(share => share.size) == [176, 176, 160]
+import ./ranking { report_of, trial_of }
+
+fn sizes(board: Board) -> List<Size> { board.threads.map(thread => thread.share.size) }
+
+// Each thread reports in turn, after a time that depends on its number and the size of its share.
+fn Board.run_generation(edit self, time_taken: fn(Size, Size) -> Duration) {
+  start = @dealt_at
+  for thread in 0..@threads.size {
+    share = @share(thread)
+    reports = List.filled_by(share.size, i => report_of(u32(share.start + i), :blew_up))
+    @post(thread, reports, start + time_taken(thread, share.size))
+  }
+}
+
+test "shares start even, in whole packs" {
+  expect sizes(Board.new(10, 4, Clock.monotonic())) == [4, 2, 2, 2]
+  expect sizes(Board.new(512, 3, Clock.monotonic())) == [176, 176, 160]
+}
+
+test "a slow thread is given less, and one that's only a little slower isn't" {
+  (slow_micros, expected) = each((21, [160, 144, 144, 64]), (11, [128, 128, 128, 128]))
+  var board = Board.new(512, 4, Clock.monotonic())
+  for _ in 0..10 {
+    board.run_generation(
+      (thread, size) => 1us * size * (if thread == 3 { slow_micros } else { 10 })
+    )
+  }
+
+  expect sizes(board) == expected
+}
+
+test "however long the threads take, each has a share, and each trial is flown once" (
+  spare_trials: u8,
+  delays: List<u32>,
+  extra_threads: u8,
+) {
+  threads = 1 + Int(extra_threads) % 9
+  trials = threads + spare_trials
+  var board = Board.new(u32(trials), threads, Clock.monotonic())
+  for generation, delay in delays {
+    expect not board.has_finished(generation + 1)
+    board.run_generation((thread, _) => 1us * Int(delay.rotate_left(7 * thread % 32)))
+    expect board.has_finished(generation + 1)
+    expect board.reports().map(report => Int(trial_of(report))) == List.filled_by(trials, i => i)
+    expect sizes(board).all(size => size >= 1)
+  }
 }

@@ -66,11 +66,12 @@ pub fn breed(
 ) -> List<Replica> {
   hired = min(workers, Int(trials))
   threads = min(hired, core_count)
-  with Notices = Board.new(trials, threads), Finish = Finishers {} {
+  with Notices = Board.new(trials, threads, Clock.monotonic()), Finish = Finishers {} {
     cores.each(threads, thread => {
       var crew = Crew { workers: List.filled((hired - thread).ceil_div(threads), start) }
       for generation in 1..=generations {
-        Notices.post(crew.fly(Notices.share(thread)))
+        reports = crew.fly(Notices.share(thread))
+        Notices.post(thread, reports, Clock.monotonic())
         wait_for(generation)
         crew.learn(Notices.reports())
         if thread == 0 { watch(crew.workers[0]) }
