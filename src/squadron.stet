@@ -34,7 +34,12 @@ type Squadron {
 // Planes are only made as there's room for them. `line_up` fills a formation with the plane that
 // has the given number and those after it, and any past the last one are ignored.
 pub fn fly_all(count: Size, line_up: fn(Size, edit Formation), report: fn(Size, Score)) {
-  var squadron = Squadron {}, launched: Size = min(count, seats), waiting = Formation.empty()
+  if count == 0 { return }
+
+  // Similar planes land together, so the squadron is sized to avoid a last wave of only a few.
+  waves = count.ceil_div(seats)
+  var launched: Size = min(count, count.ceil_div(waves).round_up(lanes))
+  var squadron = Squadron {}, waiting = Formation.empty()
   squadron.flying = launched
   for position in 0..squadron.in_use() {
     line_up(position * lanes, edit squadron.formations[position])
@@ -103,7 +108,12 @@ fn Squadron.remove(edit self, seat: Seat) {
 simd fn Squadron.fly_burst(edit self) -> [u16; most_formations] {
   count = @in_use()
   for position in 0..count { @formations[position].begin_burst() }
-  if count >= least_for_relay { @fly_relay(count) } else { @fly_abreast(count) }
+  match count {
+    1 => @fly_few<1>()
+    2 => @fly_few<2>()
+    _ if count < least_for_relay => @fly_abreast(count)
+    else => @fly_relay(count)
+  }
 
   var stopped = [u16(0); most_formations]
   for position in 0..count { stopped[position] = @formations[position].audit(burst_steps) }
@@ -128,12 +138,12 @@ simd fn Squadron.fly_relay(edit self, count: Formations) {
     at = [if at[0] + 1 < count { at[0] + 1 } else { 0 }, at[0], at[1], at[2], at[3], at[4], at[5]]
 
     // Any order gives the same answers. This was the fastest, as it spreads out the divisions.
+    @formations[at[5]].run(:forces)
     @formations[at[3]].run(:stall)
+    @formations[at[4]].run(:coefficients)
     @formations[at[0]].run(:speed)
     @formations[at[2]].run(:attack)
-    @formations[at[4]].run(:coefficients)
     @formations[at[1]].run(:airflow)
-    @formations[at[5]].run(:forces)
     @formations[at[6]].run(:nose)
   }
 
@@ -155,6 +165,24 @@ simd fn Squadron.fly_abreast(edit self, count: Formations) {
     @run_both(:forces, :speed, count)
     @run_both(:airflow, :nose, count)
   }
+}
+
+// One or two formations can't keep a core busy, so all that counts is the length of a step's chain.
+// It's shortest with local copies, which stay in registers.
+simd fn Squadron.fly_few<count>(edit self) {
+  var few = [@formations[0]; count]
+  for position in 1..count { few[position] = @formations[position] }
+  for _ in 0..burst_steps {
+    for position in 0..count { few[position].run(:speed) }
+    for position in 0..count { few[position].run(:airflow) }
+    for position in 0..count { few[position].run(:attack) }
+    for position in 0..count { few[position].run(:stall) }
+    for position in 0..count { few[position].run(:coefficients) }
+    for position in 0..count { few[position].run(:forces) }
+    for position in 0..count { few[position].run(:nose) }
+  }
+
+  for position in 0..count { @formations[position] = few[position] }
 }
 
 inline fn Squadron.run(edit self, stage: Stage, start: Formations, end: Formations) {
