@@ -34,19 +34,21 @@ pub fn Board.new(trials: Trials, thread_count: Size, now: MonotonicTime) -> Boar
 
   var threads = List.filled(thread_count, Thread { speed: 1.0 / F64(thread_count) })
   deal(trials, edit threads)
-  Board { trials, threads, dealt_at: now }
+  var board = Board { trials, threads, dealt_at: now }
+  board.arriving.reserve(trials)
+  board.latest.reserve(trials)
+  board
 }
 
 pub fn Board.share(self, thread: Size) -> Share { @threads[thread].share }
 pub fn Board.has_finished(self, generation: Size) -> Bool { @finished >= generation }
-pub fn Board.reports(self) -> List<Report> { @latest }
+pub fn Board.read_reports(self, edit into: [Report]) { into.copy_from(@latest) }
 
 // Takes the reports of a thread's whole share.
 pub fn Board.post(edit self, thread: Size, reports: [Report], now: MonotonicTime) {
   require reports.size == @threads[thread].share.size
 
   @threads[thread].rate = F64(reports.size) / max(now - @dealt_at, 1us).float_seconds()
-  @arriving.reserve(Int(@trials) - @arriving.size)
   @arriving.extend(reports)
   if @arriving.size < @trials { return }
 
@@ -54,7 +56,8 @@ pub fn Board.post(edit self, thread: Size, reports: [Report], now: MonotonicTime
   for edit other in @threads { other.speed = (other.speed + other.rate / total_rate) / 2.0 }
   deal(@trials, edit @threads)
   @dealt_at = now
-  @latest = replace(edit @arriving, [])
+  swap(edit @latest, edit @arriving)
+  @arriving.clear()
   @finished += 1
   generation_ended.wake_all()
 }

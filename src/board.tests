@@ -41,7 +41,9 @@ test "however long the threads take, each has a share, and each trial is flown o
     expect not board.has_finished(generation + 1)
     board.run_generation((thread, _) => 1us * Int(delay.rotate_left(7 * thread % 32)))
     expect board.has_finished(generation + 1)
-    expect board.reports().map(report => Int(trial_of(report))) == List.filled_by(trials, i => i)
+    var reports = List<Report>.filled(trials, 0)
+    board.read_reports(edit reports)
+    expect reports.map(report => Int(trial_of(report))) == List.filled_by(trials, i => i)
     expect sizes(board).all(size => size >= 1)
   }
 }

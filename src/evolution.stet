@@ -86,7 +86,7 @@ pub proof fn learning_ignores_arrival_order(
   ranking.arrival_order_is_ignored(one_order, another)
 }
 
-fn Replica.learned_from_ranking(self, ranked: [Report]) -> Replica {
+pub fn Replica.learned_from_ranking(self, ranked: [Report]) -> Replica {
   (shift, widening) = @weighted_sums(ranked)
   var centre = @centre, spread = @spread
   for i, feature in Feature.all {

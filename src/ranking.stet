@@ -50,9 +50,11 @@ pub fn rank(reports: [Report]) -> List<Report> {
   claim result.sorted((a, b) => is_ahead(a, b))
 
   var ranked = copy reports
-  numbers.sort_u64s(edit ranked)
+  rank_in_place(edit ranked)
   ranked
 }
+
+pub inline fn rank_in_place(edit reports: [Report]) { numbers.sort_u64s(edit reports) }
 
 pub proof fn arrival_order_is_ignored(one_order: [Report], another: [Report]) {
   require is_permutation(one_order, another)

@@ -5,7 +5,7 @@
 // take turns. In each generation a thread flies its share, posts its reports on the board, waits
 // for everyone else's, and learns from them all.
 import cores
-import ./board { Board, Share }
+import ./board { Board }
 import ./design { lanes }
 import ./evolution { Champion, Replica }
 import ./flight { Plane }
@@ -19,7 +19,7 @@ pub type Workers = Int where it >= 1
 // Waking a thread can take a tenth of a generation, so one stays awake this long before it sleeps.
 const patience = 1ms
 
-locked port Notices = Board { share, post, has_finished, reports }
+locked port Notices = Board { share, post, has_finished, read_reports }
 
 // The workers' copies as the search ends.
 type Finishers { replicas: List<Replica> = [] }
@@ -69,11 +69,14 @@ pub fn breed(
   with Notices = Board.new(trials, threads, Clock.monotonic()), Finish = Finishers {} {
     cores.each(threads, thread => {
       var crew = Crew { workers: List.filled((hired - thread).ceil_div(threads), start) }
+      var reports = List<Report>.filled(trials, 0)  // This holds our share's, and then everyone's.
       for generation in 1..=generations {
-        reports = crew.fly(Notices.share(thread))
-        Notices.post(thread, reports, Clock.monotonic())
+        share = Notices.share(thread)
+        crew.fly(share.start, edit reports[..share.size])
+        Notices.post(thread, reports[..share.size], Clock.monotonic())
         wait_for(generation)
-        crew.learn(Notices.reports())
+        Notices.read_reports(edit reports)
+        crew.learn(edit reports)
         if thread == 0 { watch(crew.workers[0]) }
       }
 
@@ -93,25 +96,23 @@ fn wait_for(generation: Size) {
   }
 }
 
-// The workers take turns to make a formation of planes, which all fly in one squadron.
-fn Crew.fly(self, share: Share) -> List<Report> {
-  tested claim result.size == share.size
-  tested claim every i, report in result { report == report_alone(@workers[0], share.start + i) }
+// Fills in the reports of the trials from `start` on. The workers take turns to make a formation of
+// planes, which all fly in one squadron.
+fn Crew.fly(self, start: Size, edit reports: [Report]) {
+  tested claim every i, report in reports { report == report_alone(@workers[0], start + i) }
 
-  var reports = List<Report>.filled(share.size, 0)
   squadron.fly_all(
-    share.size,
+    reports.size,
     (i, edit formation) => {
-      formation.line_up(@workers[i / lanes % @workers.size].trial_designs(share.start + i))
+      formation.line_up(@workers[i / lanes % @workers.size].trial_designs(start + i))
     },
-    (i, score) => { reports[i] = report_of(u32(share.start + i), score) },
+    (i, score) => { reports[i] = report_of(u32(start + i), score) },
   )
-
-  reports
 }
 
-fn Crew.learn(edit self, reports: [Report]) {
-  claim identical(@workers[0], (old self).workers[0].learned(reports))
+fn Crew.learn(edit self, edit reports: [Report]) {
+  claim identical(@workers[0], (old self).workers[0].learned(old reports))
 
-  @workers = @workers.map(replica => replica.learned(reports))
+  ranking.rank_in_place(edit reports)
+  @workers = @workers.map(replica => replica.learned_from_ranking(reports))
 }

@@ -34,7 +34,9 @@ test "every worker keeps up with the plain version" (
 test "the champion flies its score again, and no trial went farther" (seed: u64, trials: Few) {
   var replica = Replica.new(seed), reports = List<Report>()
   for _ in 0..2 {
-    reports.append(Crew { workers: [copy replica] }.fly(Share { start: 0, size: trials }))
+    var flown = List<Report>.filled(trials, 0)
+    Crew { workers: [copy replica] }.fly(0, edit flown)
+    reports.append(flown)
     replica = breed(replica, 1, u32(trials), 3, 3, _ => {})[0]
   }
 
