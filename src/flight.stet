@@ -1,7 +1,8 @@
 // One throw in still air, seen from the side. The plane is a rigid body that moves and pitches.
 //
 // A step uses only +, -, *, / and sqrt, so it gives the same bits on every processor, and in a
-// vector lane. Even reordering a sum here changes every seed's champion.
+// vector lane. Even reordering a sum here changes every seed's champion. The formation module
+// has a faster copy of the step, which is tested against this one.
 import ./airframe { Airframe, Throw }
 import ./design { Design }
 
@@ -124,7 +125,7 @@ inline fn Plane.moved(self, seconds: F32) -> Motion<F32, u32> {
     nose_y: nose_y * shrink,
     pitch_rate,
     energy_limit: if limit < now.energy_limit { limit } else { now.energy_limit },
-    steps: now.steps +% 1,  // A flight ends long before this wraps, and vectors have no guards.
+    steps: now.steps +% 1,  // A flight ends long before this wraps.
   }
 }
 

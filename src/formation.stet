@@ -209,7 +209,7 @@ pub fn Formation.empty() -> Formation {
 
 // Folds and throws a plane in each lane.
 pub simd fn Formation.line_up(edit self, designs: Designs) {
-  tested claim every lane in 0..lanes {
+  claim every lane in 0..lanes {
     identical(@flyer(lane).plane, Plane.thrown(designs.get(lane)))
   }
 

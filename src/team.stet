@@ -99,6 +99,7 @@ fn wait_for(generation: Size) {
 // Fills in the reports of the trials from `start` on. The workers take turns to make a formation of
 // planes, which all fly in one squadron.
 fn Crew.fly(self, start: Size, edit reports: [Report]) {
+  require start + reports.size <= 1 << 32
   tested claim every i, report in reports { report == report_alone(@workers[0], start + i) }
 
   squadron.fly_all(
