@@ -16,8 +16,11 @@ import ./squadron
 pub type Trials = u32 where it >= 1
 pub type Workers = Int where it >= 1
 
-// Waking a thread can take a tenth of a generation, so one stays awake this long before it sleeps.
-const patience = 1ms
+// Waking a thread can take a tenth of a generation, so one that's waiting stays awake for a while.
+const most_patience = 1ms
+
+// A wait this long suggests that another thread has no core to run on, and could use ours.
+const long_wait = 2ms
 
 locked port Notices = Board { share, post, has_finished, read_reports }
 
@@ -70,11 +73,12 @@ pub fn breed(
     cores.each(threads, thread => {
       var crew = Crew { workers: List.filled((hired - thread).ceil_div(threads), start) }
       var reports = List<Report>.filled(trials, 0)  // This holds our share's, and then everyone's.
+      var patience = most_patience
       for generation in 1..=generations {
         share = Notices.share(thread)
         crew.fly(share.start, edit reports[..share.size])
         Notices.post(thread, reports[..share.size], Clock.monotonic())
-        wait_for(generation)
+        patience = next_patience(patience, wait_for(generation, patience))
         Notices.read_reports(edit reports)
         crew.learn(edit reports)
         if thread == 0 { watch(crew.workers[0]) }
@@ -87,13 +91,20 @@ pub fn breed(
   }
 }
 
-fn wait_for(generation: Size) {
+// Sleeps once its patience has run out. Returns how long the wait was.
+fn wait_for(generation: Size, patience: Duration) -> Duration {
   start = Clock.monotonic()
   while not Notices.has_finished(generation) {
     if Clock.monotonic() - start > patience {
       _ = board.generation_ended.wait_until(forever, () => Notices.has_finished(generation))
     }
   }
+
+  Clock.monotonic() - start
+}
+
+fn next_patience(patience: Duration, waited: Duration) -> Duration {
+  if waited > long_wait { patience / 4 } else { min(patience + most_patience / 50, most_patience) }
 }
 
 // Fills in the reports of the trials from `start` on. The workers take turns to make a formation of

@@ -56,3 +56,7 @@ test "the order in which the threads run changes nothing" {
 test "there are never more workers than trials" {
   expect breed(Replica.new(1), 1, 5, Int.max_value(), 4, _ => {}).size == 5
 }
+
+expect next_patience(most_patience, 1us) == most_patience
+expect next_patience(most_patience, 1s) < most_patience
+expect next_patience(0s, 1us) > 0s
