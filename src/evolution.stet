@@ -1,7 +1,6 @@
 // A separable evolution strategy. Each generation tries random changes to one design, moves it
 // toward those that flew best, and widens or narrows the search for each feature.
 import random
-import cpu/simd512
 import ./design { Design, Designs, Feature, ValueRows, Values, feature_count, lanes }
 import ./flight { Plane, Score }
 import ./ranking { Report, score_of, trial_of }
@@ -47,7 +46,6 @@ pub fn Replica.trial_design(self, trial: Size) -> Design {
 pub simd fn Replica.trial_designs(self, first: Size) -> Designs {
   tested claim every lane in 0..lanes { identical(result.get(lane), @trial_design(first + lane)) }
 
-  simd512.enable()
   var trials: [Size; lanes] = [0; lanes]
   for lane in 0..lanes { trials[lane] = first + lane }
   var rows = perturbations(@seed, @generation + 1, trials)
@@ -153,7 +151,6 @@ fn perturbation(seed: u64, generation: Size, trial: Size) -> Values {
 
 // Returns a trial's perturbation in each lane.
 simd fn perturbations(seed: u64, generation: Size, trials: [Size; lanes]) -> ValueRows {
-  simd512.enable()
   var rngs = [random.new(0); lanes], rows = [[0.0; lanes]; feature_count]
   for lane in 0..lanes { rngs[lane] = generator(seed, generation, trials[lane]) }
   for i in 0..feature_count {

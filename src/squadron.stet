@@ -1,5 +1,4 @@
 // Flies many planes at once, in formations. Each gets exactly the score that it would get alone.
-import hint
 import ./design { lanes }
 import ./flight { Plane, Score }
 import ./formation { Flyer, Formation, Stage }
@@ -76,7 +75,6 @@ pub fn fly_all(count: Size, line_up: fn(Size, edit Formation), report: fn(Size, 
 }
 
 fn score_alone(number: Size, line_up: fn(Size, edit Formation)) -> Score {
-  hint.no_inline()
   var again = Formation.empty()
   line_up(number, edit again)
   flight.fly(again.flyer(0).plane).score
