@@ -76,9 +76,14 @@ pub fn breed(
       var patience = most_patience
       for generation in 1..=generations {
         share = Notices.share(thread)
+        started = Clock.monotonic()
         crew.fly(share.start, edit reports[..share.size])
-        Notices.post(thread, reports[..share.size], Clock.monotonic())
-        patience = next_patience(patience, wait_for(generation, patience))
+        ended = Clock.monotonic()
+        Notices.post(thread, reports[..share.size], ended)
+
+        // Spinning for longer than it worked would waste most of a core that others may need.
+        waited = wait_for(generation, min(patience, ended - started))
+        patience = next_patience(patience, waited)
         Notices.read_reports(edit reports)
         crew.learn(edit reports)
         if thread == 0 { watch(crew.workers[0]) }
