@@ -34,6 +34,11 @@ pub fn Replica.new(seed: u64) -> Replica {
   Replica { seed, generation: 0, centre, spread, champion }
 }
 
+// Returns the bits of all its floats, since `==` can't tell 0.0 from -0.0.
+pub fn Replica.bits(self) -> List<u64> {
+  [@centre, @spread, @champion.design.values].flat_map(values => values.map(value => value.bits()))
+}
+
 // Returns the design that has this trial number in the coming generation.
 pub fn Replica.trial_design(self, trial: Size) -> Design {
   change = perturbation(@seed, @generation + 1, trial)

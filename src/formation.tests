@@ -1,4 +1,4 @@
-import ./samples { Dials, dialed, glider, spoiled }
+import ./samples { Dials, champion, dialed, glider, spoiled }
 
 fn bits(motion: Motion<F32, u32>) -> List<u32> {
   position = [motion.x, motion.height, motion.forward, motion.up].map(value => value.bits())
@@ -6,15 +6,25 @@ fn bits(motion: Motion<F32, u32>) -> List<u32> {
 }
 
 // A score is rounded to a millimetre, so comparing scores alone could miss a slip in the last bit.
-test "the stages are the plain step, to the last bit" (dials: Dials, lane: Lane) {
-  var plane = Plane.thrown(dialed(dials)), formation = Formation.empty()
+// Returns how many steps the flight took.
+fn compare_every_step(thrown: Plane, lane: Lane) -> Int {
+  var plane = copy thrown, formation = Formation.empty()
   formation.put(lane, Flyer.new(plane))
-  for _ in 0..200 {
-    if not plane.is_aloft() { break }
+  while plane.is_aloft() {
     plane = plane.stepped()
     for stage in Stage.all { formation.run(stage) }
     expect bits(formation.motion(lane)) == bits(plane.motion)
   }
+
+  plane.motion.steps
+}
+
+test "the stages are the plain step, to the last bit" (dials: Dials, lane: Lane) {
+  _ = compare_every_step(Plane.thrown(dialed(dials)), lane)
+}
+
+test "the stages keep to the plain step for the whole of a champion's flight" {
+  expect compare_every_step(Plane.thrown(champion()), 5) > 3500
 }
 
 test "an audit vouches for a glide, and stops a plane that gains energy" {

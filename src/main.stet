@@ -75,7 +75,10 @@ fn evolve(recipe: Recipe, workers: Workers) -> Pedigree {
     },
   )
 
-  if not copies.all(replica => replica == copies[0]) { panic("the workers' copies disagree") }
+  if not copies.all(replica => replica == copies[0] and replica.bits() == copies[0].bits()) {
+    panic("the workers' copies disagree")
+  }
+
   seconds = (Clock.monotonic() - start).float_seconds()
   io.print_error("Bred by {copies.size.with_noun("worker", "workers")} in {seconds.to_fixed(2)} s")
   Pedigree { recipe, champion: copies[0].champion }

@@ -7,6 +7,14 @@ pub fn glider() -> Design {
   Design.nearest([2.0, 11.6, 95.0, 25.7, 30.0, 20.8, 15.0, 28.7, 7.0, 0.0, 55.0, 50.0])
 }
 
+// The README's champion, which stays up for 14 seconds.
+pub fn champion() -> Design {
+  Design.nearest([
+    1.0, 21.555484430903306, 95.0, 26.197684705347598, 29.93847292350778, 20.840812298475438, 15.0,
+    24.53514779286867, 6.305076476434748, 0.0, 56.813264794194296, 50.85714744522643,
+  ])
+}
+
 pub fn altered(original: Design, feature: Feature, value: F64) -> Design {
   var values = copy original.values
   values[Int(feature)] = value

@@ -1,8 +1,5 @@
 type Few = u8 where 1 <= it <= 12
 
-// Floats are compared by their bits, as `==` can't tell 0.0 from -0.0.
-fn champion_bits(champion: Champion) -> List<u64> { champion.design.values.map(x => x.bits()) }
-
 // The plain version has one copy of the design, and flies one plane at a time.
 fn plain_generation(replica: Replica, trials: Size) -> Replica {
   var reports = List<Report>()
@@ -12,6 +9,10 @@ fn plain_generation(replica: Replica, trials: Size) -> Replica {
   }
 
   replica.learned(reports)
+}
+
+fn expect_plain_copies(copies: [Replica], plain: Replica) {
+  expect copies.all(replica => replica.bits() == plain.bits() and replica == plain)
 }
 
 test "every worker keeps up with the plain version" (
@@ -26,9 +27,19 @@ test "every worker keeps up with the plain version" (
     copies = breed(start, generations, u32(trials), Int(workers), Int(core_count), _ => {})
     plain = plain_generation(plain, trials)
     expect copies.size == min(workers, trials)
-    expect copies.all(replica => replica == plain)
-    expect copies.all(replica => champion_bits(replica.champion) == champion_bits(plain.champion))
+    expect_plain_copies(copies, plain)
   }
+}
+
+// A share flies in one or two formations, in up to five abreast, in a relay of six or more, or in
+// several waves. These have each of those, with whole packs and broken ones.
+test "shares of every size keep up with the plain version" {
+  set_time_limit(120s)
+  (trials, workers, core_count) = each((33, 2, 2), (70, 7, 1), (200, 5, 2), (300, 1, 1))
+  start = Replica.new(7)
+  copies = breed(start, 2, u32(trials), workers, core_count, _ => {})
+  expect copies.size == workers
+  expect_plain_copies(copies, plain_generation(plain_generation(start, trials), trials))
 }
 
 test "the champion flies its score again, and no trial went farther" (seed: u64, trials: Few) {
@@ -49,7 +60,9 @@ test "the order in which the threads run changes nothing" {
   start = Replica.new(3)
   plain = plain_generation(plain_generation(plain_generation(start, 4), 4), 4)
   simulate(only: [], () => {
-    expect breed(start, 3, 4, 4, 3, _ => {}) == List.filled(4, plain)
+    copies = breed(start, 3, 4, 4, 3, _ => {})
+    expect copies.size == 4
+    expect_plain_copies(copies, plain)
   })
 }
 
