@@ -24,18 +24,26 @@ pub type Values = [F64; feature_count]
 
 // A plane that can really be folded: each feature allows its value.
 pub type Design { pub readonly values: Values }
+  claim every i in 0..feature_count { Feature.all[i].allows(@values[i]) }
 
 pub fn Feature.allows(self, value: F64) -> Bool {
   @low <= value <= @high and (not @is_whole or value == value.round())
 }
 
-inline fn Feature.nearest(self, wanted: F64) -> F64 {
-  in_range = wanted.clamp(@low, @high)
+pub inline fn Feature.nearest(self, wanted: F64) -> F64 {
+  claim @allows(result)
+  claim if @allows(wanted) { result == wanted }
+
+  in_range = if wanted >= @low { min(wanted, @high) } else { @low }  // A NaN becomes `low`.
   if @is_whole { in_range.round() } else { in_range }
 }
 
 // Returns the foldable design that's closest to these values.
 pub fn Design.nearest(wanted: Values) -> Design {
+  claim every i in 0..feature_count {
+    identical(result.values[i], Feature.all[i].nearest(wanted[i]))
+  }
+
   var values = copy wanted
   for i, feature in Feature.all { values[i] = feature.nearest(wanted[i]) }
   Design { values }
@@ -52,8 +60,17 @@ pub type Lane = Int where 0 <= it < lanes
 pub type ValueRows = [[F64; lanes]; feature_count]
 
 pub type Designs { rows: ValueRows }
+  claim every i in 0..feature_count {
+    every lane in 0..lanes { Feature.all[i].allows(@rows[i][lane]) }
+  }
 
 pub inline fn Designs.nearest(wanted: ValueRows) -> Designs {
+  claim every i in 0..feature_count {
+    every lane in 0..lanes {
+      identical(result.get(lane).values[i], Feature.all[i].nearest(wanted[i][lane]))
+    }
+  }
+
   var rows = copy wanted
   for i in 0..feature_count {
     feature = Feature.all[i]

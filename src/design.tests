@@ -10,6 +10,11 @@ test "the nearest design can be folded, and is its own nearest" (wanted: [i16; f
   expect Design.nearest(nearest.values) == nearest
 }
 
+test "a design can be folded whatever was wanted" {
+  nearest = Design.nearest([each(F64.nan(), F64.infinity(), -F64.infinity()); feature_count])
+  for feature in Feature.all { expect feature.allows(nearest.get(feature)) }
+}
+
 test "only folds are rounded" {
   expect samples.altered(samples.glider(), :nose_folds, 2.6).get(:nose_folds) == 3.0
   expect samples.altered(samples.glider(), :dihedral, 2.6).get(:dihedral) == 2.6

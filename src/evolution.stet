@@ -41,24 +41,47 @@ pub fn Replica.bits(self) -> List<u64> {
 
 // Returns the design that has this trial number in the coming generation.
 pub fn Replica.trial_design(self, trial: Size) -> Design {
+  claim every i in 0..feature_count { identical(result.values[i], @trial_value(trial, i)) }
+
   change = perturbation(@seed, @generation + 1, trial)
   var values = copy @centre
   for i in 0..feature_count { values[i] += @spread[i] * change[i] }
   Design.nearest(values)
 }
 
+spec fn Replica.trial_value(self, trial: Size, i: Int) -> F64 {
+  require 0 <= i < feature_count
+
+  change = draw(first_state(@seed, @generation + 1, trial), i)
+  Feature.all[i].nearest(@centre[i] + @spread[i] * change)
+}
+
 // Returns the designs that have this trial number and those after it.
 pub simd fn Replica.trial_designs(self, first: Size) -> Designs {
-  tested claim every lane in 0..lanes { identical(result.get(lane), @trial_design(first + lane)) }
+  claim every lane in 0..lanes { identical(result.get(lane), @trial_design(first + lane)) }
 
   var trials: [Size; lanes] = [0; lanes]
   for lane in 0..lanes { trials[lane] = first + lane }
-  var rows = perturbations(@seed, @generation + 1, trials)
+  changes = perturbations(@seed, @generation + 1, trials)
+  var rows = [[0.0; lanes]; feature_count]
   for i in 0..feature_count {
-    for lane in 0..lanes { rows[i][lane] = @centre[i] + @spread[i] * rows[i][lane] }
+    for lane in 0..lanes { rows[i][lane] = @centre[i] + @spread[i] * changes[i][lane] }
   }
 
-  Designs.nearest(rows)
+  prove every i in 0..feature_count {
+    every lane in 0..lanes {
+      identical(Feature.all[i].nearest(rows[i][lane]), @trial_value(first + lane, i))
+    }
+  }
+
+  designs = Designs.nearest(rows)
+  prove every lane in 0..lanes { identical(designs.get(lane), @trial_design(first + lane)) } by {
+    prove every i in 0..feature_count {
+      identical(designs.get(lane).values[i], @trial_design(first + lane).values[i])
+    }
+  }
+
+  designs
 }
 
 // Returns the search after the coming generation, given all of its reports in any order.
@@ -148,21 +171,81 @@ fn Replica.champion_after(self, ranked: [Report]) -> Champion {
 }
 
 // Returns a random change for each feature.
-fn perturbation(seed: u64, generation: Size, trial: Size) -> Values {
+fn perturbation(seed: u64, generation: Int, trial: Size) -> Values {
+  spec first = first_state(seed, generation, trial)
+  claim every i in 0..feature_count { identical(result[i], draw(first, i)) }
+
   var rng = generator(seed, generation, trial), change = [0.0; feature_count]
-  for edit value in change { value = bell_shaped(rng.next()) }
+  for i in 0..feature_count {
+    invariant rng == advanced(first, i)
+    invariant every j in 0..i { identical(change[j], draw(first, j)) }
+
+    change[i] = bell_shaped(rng.next())
+  }
+
   change
 }
 
 // Returns a trial's perturbation in each lane.
-simd fn perturbations(seed: u64, generation: Size, trials: [Size; lanes]) -> ValueRows {
+simd fn perturbations(seed: u64, generation: Int, trials: [Size; lanes]) -> ValueRows {
+  claim every i in 0..feature_count {
+    every lane in 0..lanes {
+      identical(result[i][lane], draw(first_state(seed, generation, trials[lane]), i))
+    }
+  }
+
   var rngs = [random.new(0); lanes], rows = [[0.0; lanes]; feature_count]
-  for lane in 0..lanes { rngs[lane] = generator(seed, generation, trials[lane]) }
+  for lane in 0..lanes {
+    invariant every k in 0..lane { rngs[k] == first_state(seed, generation, trials[k]) }
+
+    rngs[lane] = generator(seed, generation, trials[lane])
+  }
+
+  spec first = rngs
   for i in 0..feature_count {
-    for lane in 0..lanes { rows[i][lane] = bell_shaped(rngs[lane].next()) }
+    invariant every k in 0..lanes { rngs[k] == advanced(first[k], i) }
+    invariant every j in 0..i {
+      every k in 0..lanes { identical(rows[j][k], draw(first[k], j)) }
+    }
+
+    for lane in 0..lanes {
+      invariant every k in 0..lanes {
+        rngs[k] == advanced(first[k], if k < lane { i + 1 } else { i })
+      }
+
+      invariant every j in 0..i {
+        every k in 0..lanes { identical(rows[j][k], draw(first[k], j)) }
+      }
+
+      invariant every k in 0..lane { identical(rows[i][k], draw(first[k], i)) }
+
+      rows[i][lane] = bell_shaped(rngs[lane].next())
+    }
   }
 
   rows
+}
+
+spec fn first_state(seed: u64, generation: Int, trial: Size) -> random.Rng {
+  opaque
+
+  generator(seed, generation, trial)
+}
+
+// Returns the generator as it will be after this many draws.
+spec fn advanced(first: random.Rng, draws: Int) -> random.Rng {
+  if draws <= 0 { return first }
+  var rng = advanced(first, draws - 1)
+  _ = rng.next()
+  rng
+}
+
+spec fn draw(first: random.Rng, index: Int) -> F64 {
+  opaque
+
+  var rng = advanced(first, index)
+  bits = rng.next()
+  bell_shaped(bits)
 }
 
 // Turns random bits into a number with a mean of 0 and a variance of 1. It's the sum of four 16-bit
@@ -175,7 +258,7 @@ inline fn bell_shaped(bits: u64) -> F64 {
 }
 
 // Each trial has a generator of its own, so any worker can make it again without being sent it.
-inline fn generator(seed: u64, generation: Size, trial: Size) -> random.Rng {
+inline fn generator(seed: u64, generation: Int, trial: Size) -> random.Rng {
   var generations = random.stream(seed, generation)
   random.stream(generations.next(), trial)
 }
