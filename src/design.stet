@@ -38,6 +38,13 @@ pub inline fn Feature.nearest(self, wanted: F64) -> F64 {
   if @is_whole { in_range.round() } else { in_range }
 }
 
+// Each feature has to allow its value.
+pub fn Design.new(values: Values) -> Design {
+  proved require every i in 0..feature_count { Feature.all[i].allows(values[i]) }
+
+  Design { values }
+}
+
 // Returns the foldable design that's closest to these values.
 pub fn Design.nearest(wanted: Values) -> Design {
   claim every i in 0..feature_count {

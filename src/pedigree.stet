@@ -42,43 +42,97 @@ BadDesign is Shown {
 }
 
 pub fn Pedigree.to_json(self) -> Text {
-  saved = Saved {
-    seed: @recipe.seed,
-    generations: @recipe.generations,
-    trials: @recipe.trials,
-    born_in_generation: u32(@champion.generation),
-    distance_mm: match @champion.score {
+  require @champion.generation <= @recipe.generations
+
+  // What's saved is accepted, and reads back to the last bit.
+  claim identical(Pedigree.from_json(result), self) by { reads_back(result, Saved.of(self), self) }
+
+  saved = Saved.of(self)
+  text = json.pretty(json.encode(saved)) + "\n"
+  prove json.means(text, saved)
+  text
+}
+
+pub fn Pedigree.from_json(text: [u8]) -> Pedigree { json.decode<Saved>(text).pedigree() }
+
+proof fn reads_back(text: Str, saved: Saved, pedigree: Pedigree) {
+  require json.means(text, saved), saved.records(pedigree)
+
+  claim identical(Pedigree.from_json(text), pedigree)
+
+  prove json.decode<Saved>(text) succeeds
+  prove json.is_copy(json.decode<Saved>(text), saved)
+  prove json.decode<Saved>(text).records(pedigree)
+}
+
+spec fn Saved.records(self, pedigree: Pedigree) -> Bool {
+  Recipe { seed: @seed, generations: @generations, trials: @trials } == pedigree.recipe
+    and @born_in_generation == pedigree.champion.generation
+    and match pedigree.champion.score {
+      :landed(millimetres) => @distance_mm == millimetres
+      :blew_up => @distance_mm is none
+    }
+    and names_values(@design, pedigree.champion.design)
+}
+
+spec fn names_values(named: Map<Text, F64>, design: Design) -> Bool {
+  (every name, _ in named { Feature.from_name(name) is not none }) and every i in 0..feature_count {
+    named.get(Feature.all[i].name) is some(value) and identical(value, design.values[i])
+  }
+}
+
+fn Saved.of(pedigree: Pedigree) -> Saved {
+  claim result.records(pedigree)
+
+  (recipe, champion) = (pedigree.recipe, pedigree.champion)
+  Saved {
+    seed: recipe.seed,
+    generations: recipe.generations,
+    trials: recipe.trials,
+    born_in_generation: u32(champion.generation),
+    distance_mm: match champion.score {
       :landed(millimetres) => millimetres
       :blew_up => none
     },
-    design: Map.of(Feature.all, feature => (copy feature.name, @champion.design.get(feature))),
+    design: Map.of(Feature.all, feature => (copy feature.name, champion.design.get(feature))),
   }
-
-  json.pretty(json.encode(saved)) + "\n"
 }
 
-pub fn Pedigree.from_json(text: [u8]) -> Pedigree {
-  saved = json.decode<Saved>(text)
+fn Saved.pedigree(self) -> Pedigree {
+  claim every original: Pedigree {
+    if @records(original) { succeeds and identical(result, original) }
+  }
+
   Pedigree {
-    recipe: Recipe { seed: saved.seed, generations: saved.generations, trials: saved.trials },
+    recipe: Recipe { seed: @seed, generations: @generations, trials: @trials },
     champion: Champion {
-      design: design_from(saved.design),
-      score: if saved.distance_mm is some(millimetres) { :landed(millimetres) } else { :blew_up },
-      generation: saved.born_in_generation,
+      design: design_from(@design),
+      score: if @distance_mm is some(millimetres) { :landed(millimetres) } else { :blew_up },
+      generation: @born_in_generation,
     },
   }
 }
 
 fn design_from(named: Map<Text, F64>) -> Design {
+  claim every design: Design {
+    if names_values(named, design) { succeeds and identical(result, design) }
+  }
+
   for name, _ in named {
     if Feature.from_name(name) is none { fail BadDesign.unknown_feature(name) }
   }
 
   var values = [0.0; feature_count]
   for i, feature in Feature.all {
+    invariant every j in 0..i {
+      Feature.all[j].allows(values[j])
+        and named.get(Feature.all[j].name) is some(value)
+        and identical(value, values[j])
+    }
+
     values[i] = named.get(feature.name) else fail BadDesign.missing(feature)
     if not feature.allows(values[i]) { fail BadDesign.unfoldable(feature) }
   }
 
-  Design.nearest(values)  // They're all allowed, so this changes nothing.
+  Design.new(values)
 }

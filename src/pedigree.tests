@@ -1,6 +1,6 @@
 import ./evolution { Replica }
 import ./flight { Score }
-import ./samples { glider }
+import ./samples { altered, glider }
 
 fn saved_glider() -> Text {
   champion = Champion { design: glider(), score: :landed(70_000), generation: 2 }
@@ -17,6 +17,14 @@ test "a champion reads back to the last bit" (recipe: Recipe, trial: u16, score:
   reread = Pedigree.from_json(original.to_json())
   expect reread == original
   expect reread.champion.design.values.map(x => x.bits()) == design.values.map(x => x.bits())
+}
+
+test "a zero keeps its sign, and the smallest float isn't lost" {
+  design = altered(glider(), :clip_mass, each(-0.0, F64.from_bits(1)))
+  champion = Champion { design, score: :blew_up, generation: 0 }
+  saved = Pedigree { recipe: Recipe { seed: 1, generations: 1, trials: 1 }, champion }.to_json()
+  expect Pedigree.from_json(saved).champion.design.get(:clip_mass).bits()
+    == design.get(:clip_mass).bits()
 }
 
 test "a design that can't be folded is refused" {
