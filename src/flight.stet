@@ -16,6 +16,10 @@ pub const max_steps = 30_000
 // Rounding may add this much energy, in J/kg, which would lift the plane by about a millimetre.
 pub const energy_slack = 0.01
 
+// In millimetres, this is over 2,000 km. A throw's energy can't carry a plane 3 km in the time
+// that's allowed, so only a flight that has blown up could get this far in either direction.
+pub const impossible_distance = (1 << 31) - 1
+
 // The distance is along the floor, and is negative for a plane that loops and lands behind you.
 pub type Score = landed(millimetres: Int) | blew_up
 
@@ -138,12 +142,18 @@ pub fn Plane.score(self) -> Score {
       and not @motion.up.is_nan()
   }
 
+  claim if result is :landed(millimetres) {
+    @motion.height <= 0.0
+      and energy_of(@motion) <= @motion.energy_limit
+      and millimetres.abs() < impossible_distance
+  }
+
   if not (@motion.height <= 0.0 and @is_physical()) { return :blew_up }
 
   // The last step ends below the floor, so go back along it to where the plane touched.
   overshoot = F64(@motion.height) * F64(@motion.forward) / F64(@motion.up)
-  millimetres = ((F64(@motion.x) - overshoot) * 1000.0).round().to_int() else return :blew_up
-  :landed(millimetres)
+  millimetres = ((F64(@motion.x) - overshoot) * 1000.0).round()
+  :landed(millimetres.to_int(1 - impossible_distance, impossible_distance - 1) else return :blew_up)
 }
 
 pub data Point { x: F64, height: F64 }
@@ -156,6 +166,44 @@ pub spec fn Plane.at_rest(self) -> Plane {
   decreases max_steps - Int(@motion.steps)
 
   if @is_aloft() { @stepped().at_rest() } else { self }
+}
+
+// Returns the plane this many steps later.
+spec fn Plane.after(self, steps: Int) -> Plane {
+  decreases steps
+
+  if steps <= 0 { self } else { @stepped().after(steps - 1) }
+}
+
+// The claims have their own formula and numbers, so that a slip in the code's doesn't change them.
+spec fn energy_of(motion: Motion<F32, u32>) -> F32 {
+  0.5 * (motion.forward * motion.forward + motion.up * motion.up) + 9.81 * motion.height
+}
+
+// A flight that gets a distance never had more energy than at any earlier step, its throw included,
+// beyond what would lift it a millimetre.
+pub proof fn no_landing_on_energy_from_nowhere(thrown: Plane, earlier: Int, later: Int) {
+  require 0 <= earlier <= later, thrown.at_rest().score() is :landed(_)
+  decreases earlier
+
+  claim energy_of(thrown.after(later).motion) <= energy_of(thrown.after(earlier).motion) + 0.01
+
+  if earlier > 0 {
+    no_landing_on_energy_from_nowhere(thrown.stepped(), earlier - 1, later - 1)
+  } else {
+    stays_under_its_limit(thrown, 0)
+    if later > 0 { stays_under_its_limit(thrown.stepped(), later - 1) }
+  }
+}
+
+proof fn stays_under_its_limit(plane: Plane, steps: Int) {
+  require steps >= 0, plane.at_rest().is_physical()
+  decreases steps
+
+  claim plane.after(steps).energy() <= plane.motion.energy_limit
+  claim plane.is_aloft() or identical(plane.after(steps), plane)
+
+  if steps > 0 { stays_under_its_limit(plane.stepped(), steps - 1) }
 }
 
 pub fn fly(thrown: Plane) -> Flight {

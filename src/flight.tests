@@ -50,6 +50,13 @@ test "a plane that gains energy on its way through the floor hasn't landed" {
   expect plane.score() == :blew_up
 }
 
+test "a distance that no report could hold has blown up" {
+  var plane = Plane.thrown(glider())
+  plane.motion.height = -0.01
+  plane.motion.x = each(-3e6, 3e6)
+  expect plane.score() == :blew_up
+}
+
 test "every design lands, and never climbs higher than its throw allows" (dials: Dials) {
   design = dialed(dials)
   flight = fly(Plane.thrown(design))

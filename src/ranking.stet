@@ -8,7 +8,7 @@ pub type Report = u64
 
 const half = 1 << 32
 
-// This is over 2,000 km. A throw's energy can't carry a plane 3 km in the time that's allowed.
+// This is just past `flight.impossible_distance`, so every flight's score fits.
 const farthest = 1 << 31
 const blown_up = half - 1
 
