@@ -16,6 +16,8 @@ fn compare_every_step(thrown: Plane, lane: Lane) -> Int {
     expect bits(formation.motion(lane)) == bits(plane.motion)
   }
 
+  // Doubting an ordinary flight would still give the right score, but 20 times as slowly.
+  expect formation.flyer(lane).score() == plane.score()
   plane.motion.steps
 }
 
@@ -31,7 +33,6 @@ test "an audit vouches for a glide, and stops a plane that gains energy" {
   var formation = Formation.empty()
   formation.put(0, Flyer.new(Plane.thrown(glider())))
   formation.put(1, Flyer.new(spoiled(:negative_drag)))
-  formation.begin_burst()
   for stage in Stage.all { formation.run(stage) }
   expect formation.audit(1) == 0xfffe
   expect formation.flyer(1).score() is none

@@ -1,7 +1,8 @@
 // Flies many planes at once, in formations. Each gets exactly the score that it would get alone.
 import ./design { lanes }
 import ./flight { Plane, Score }
-import ./formation { Flyer, Formation, Stage }
+import ./flyer { Flyer, Stage }
+import ./formation { Formation }
 
 // This many formations fit in a core's fastest cache.
 const most_formations = 16
@@ -105,7 +106,6 @@ fn Squadron.remove(edit self, seat: Seat) {
 // Returns each formation's audit.
 simd fn Squadron.fly_burst(edit self) -> [u16; most_formations] {
   count = @in_use()
-  for position in 0..count { @formations[position].begin_burst() }
   match count {
     1 => @fly_few<1>()
     2 => @fly_few<2>()

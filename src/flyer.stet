@@ -1,0 +1,163 @@
+// One plane in a vector lane, and its step.
+//
+// This is the flight module's step, cut into short stages so that a squadron can overlap those of
+// several formations. Each value is rounded just as it is there, so the two have to change
+// together.
+//
+// Only the checks for blowing up differ. A step has a cheaper and stricter test of its energy, and
+// a flight that fails it is left to the flight module to judge.
+import ./flight { Plane, Score, energy_slack, gravity, max_steps, step_seconds }
+
+const seconds: F32 = step_seconds
+
+// No throw has half of this energy, and below it the rounding is small beside `energy_slack`.
+const most_energy = 500.0
+
+// What each stage of a step leaves for the later ones. T is F32 for one plane, or an array.
+pub data Workings<T> {
+  speed: T,
+  per_speed: T,
+  elevators: T,
+  sine: T,
+  cosine: T,
+  attached: T,  // this holds its reciprocal until the stage that divides
+  lift: T,
+  drag: T,
+  moment: T,
+}
+
+pub inline fn Workings.filled<T: Copy>(value: T) -> Workings<T> {
+  Workings {
+    speed: value,
+    per_speed: value,
+    elevators: value,
+    sine: value,
+    cosine: value,
+    attached: value,
+    lift: value,
+    drag: value,
+    moment: value,
+  }
+}
+
+// `ceiling` is a limit on twice the energy, which allows half of the plain limit's slack. It falls
+// to zero for good if it's passed. The plane's own limit is left as it was thrown, and its steps
+// are counted in whole bursts.
+pub data Flyer { plane: Plane, ceiling: F32, work: Workings<F32> }
+
+pub inline fn Flyer.new(plane: Plane) -> Flyer {
+  has_room = plane.motion.energy_limit >= most_energy + 1.0
+  Flyer {
+    plane,
+    ceiling: if has_room { 2.0 * most_energy } else { 0.0 },
+    work: Workings.filled(F32(0)),
+  }
+}
+
+// This is true after a NaN too.
+pub inline fn Flyer.is_in_doubt(self) -> Bool {
+  not ((@ceiling > 0.0)
+    & (@plane.motion.steps < max_steps)
+    & @plane.motion.height.is_finite()
+    & (@plane.energy() <= 0.5 * @ceiling))
+}
+
+// Scores a flight that's down, unless it may have blown up.
+pub inline fn Flyer.score(self) -> Score? {
+  if @is_in_doubt() or @plane.motion.height > 0.0 { none } else { @plane.score() }
+}
+
+// Running these in order takes a plane that's aloft one step further.
+pub type Stage = speed | airflow | attack | stall | coefficients | forces | nose
+
+pub inline fn Flyer.after(self, stage: Stage) -> Flyer {
+  var next = copy self
+  match stage {
+    :speed => next.find_speed()
+    :airflow => next.find_airflow()
+    :attack => next.find_attack()
+    :stall => next.work.attached = 1.0 / next.work.attached
+    :coefficients => next.find_coefficients()
+    :forces => next.apply_forces()
+    :nose => next.turn_nose()
+  }
+
+  next
+}
+
+inline fn Flyer.find_speed(edit self) {
+  now = @plane.motion
+  speed_squared = now.forward * now.forward + now.up * now.up
+  @work.speed = speed_squared.sqrt()
+  @ceiling = lowered(@ceiling, now.height.mul_add(2.0 * gravity, speed_squared))
+}
+
+inline fn lowered(ceiling: F32, twice_energy: F32) -> F32 {
+  allowed = twice_energy + energy_slack
+  lower = if allowed < ceiling { allowed } else { ceiling }
+  if twice_energy <= ceiling { lower } else { 0.0 }
+}
+
+inline fn Flyer.find_airflow(edit self) {
+  (frame, speed) = (@plane.frame, @work.speed)
+  @work.per_speed = 1.0 / speed
+  @work.elevators = frame.elevator_moment / (1.0 + frame.elevator_flex * speed * speed)
+}
+
+inline fn Flyer.find_attack(edit self) {
+  (frame, now) = (@plane.frame, @plane.motion)
+  sine = (now.forward * now.nose_y - now.up * now.nose_x) * @work.per_speed
+  steepness = (sine * frame.stall) * (sine * frame.stall)
+  @work.sine = sine
+  @work.cosine = (now.forward * now.nose_x + now.up * now.nose_y) * @work.per_speed
+  @work.attached = 1.0 + steepness * steepness
+}
+
+inline fn Flyer.find_coefficients(edit self) {
+  (frame, sine, attached) = (@plane.frame, @work.sine, @work.attached)
+  stalled = 1.0 - attached
+  normal = sine * (attached * frame.lift_slope + stalled * 1.2)
+  lift = normal * @work.cosine
+  excess = lift - frame.ideal_lift
+  @work.lift = lift
+  @work.drag =
+    frame.base_drag + attached * frame.induced_drag * excess * excess + stalled * normal * sine
+  @work.moment = @work.elevators - frame.droop_moment - normal * (frame.stability + stalled * 0.15)
+}
+
+// A plane that's down keeps its position and velocity. Its nose may go on turning, since that has
+// no part in its score.
+inline fn Flyer.apply_forces(edit self) {
+  (frame, now, speed) = (@plane.frame, @plane.motion, @work.speed)
+  push = frame.force_scale * speed * seconds
+  turn = push * @work.lift
+  kept = 1.0 - push * @work.drag - 0.5 * turn * turn
+  twist = frame.moment_scale * speed * seconds
+  @plane.motion.pitch_rate =
+    now.pitch_rate + twist * (@work.moment * speed - frame.damping * now.pitch_rate)
+
+  is_aloft = now.height > 0.0
+  forward = if is_aloft { now.forward * kept - now.up * turn } else { now.forward }
+  up = now.up * kept + now.forward * turn
+  height = now.height + (up - 0.5 * gravity * seconds) * seconds
+  @plane.motion.x = if is_aloft { now.x + forward * seconds } else { now.x }
+  @plane.motion.height = if is_aloft { height } else { now.height }
+  @plane.motion.forward = forward
+  @plane.motion.up = if is_aloft { up - gravity * seconds } else { now.up }
+}
+
+inline fn Flyer.turn_nose(edit self) {
+  now = @plane.motion
+  nose_x = now.nose_x - now.nose_y * (now.pitch_rate * seconds)
+  nose_y = now.nose_y + now.nose_x * (now.pitch_rate * seconds)
+  shrink = 1.5 - 0.5 * (nose_x * nose_x + nose_y * nose_y)
+  @plane.motion.nose_x = nose_x * shrink
+  @plane.motion.nose_y = nose_y * shrink
+}
+
+// Ends a burst of this many steps. The count stops soon after the limit, so it can't overflow.
+pub inline fn Flyer.counted(self, steps: u16) -> Flyer {
+  var next = copy self
+  next.plane.motion.steps = min(@plane.motion.steps, max_steps) + u32(steps)
+  next
+}
