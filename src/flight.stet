@@ -169,7 +169,7 @@ pub spec fn Plane.at_rest(self) -> Plane {
 }
 
 // Returns the plane this many steps later.
-spec fn Plane.after(self, steps: Int) -> Plane {
+pub spec fn Plane.after(self, steps: Int) -> Plane {
   decreases steps
 
   if steps <= 0 { self } else { @stepped().after(steps - 1) }

@@ -6,6 +6,8 @@
 //
 // Only the checks for blowing up differ. A step has a cheaper and stricter test of its energy, and
 // a flight that fails it is left to the flight module to judge.
+part flyer_proofs
+
 import ./flight { Plane, Score, energy_slack, gravity, max_steps, step_seconds }
 
 const seconds: F32 = step_seconds
@@ -45,7 +47,16 @@ pub inline fn Workings.filled<T: Copy>(value: T) -> Workings<T> {
 // are counted in whole bursts.
 pub data Flyer { plane: Plane, ceiling: F32, work: Workings<F32> }
 
+// However many bursts it flies, this is the only score that the flyer will give.
+pub spec fn Flyer.is_bound_for(self, score: Score) -> Bool {
+  opaque
+
+  any plain: Plane { @shadows(plain, 0) and plain.at_rest().score() == score }
+}
+
 pub inline fn Flyer.new(plane: Plane) -> Flyer {
+  claim result.is_bound_for(plane.at_rest().score()) by { prove result.shadows(plane, 0) }
+
   has_room = plane.motion.energy_limit >= most_energy + 1.0
   Flyer {
     plane,
@@ -64,7 +75,23 @@ pub inline fn Flyer.is_in_doubt(self) -> Bool {
 
 // Scores a flight that's down, unless it may have blown up.
 pub inline fn Flyer.score(self) -> Score? {
-  if @is_in_doubt() or @plane.motion.height > 0.0 { none } else { @plane.score() }
+  claim every due: Score {
+    if result is some(score) and @is_bound_for(due) { score == due }
+  } by {
+    prove every plain: Plane {
+      if @shadows(plain, 0) and not @is_in_doubt() and @plane.score() is :landed(_) {
+        plain.at_rest().score() == @plane.score()
+      }
+    } by {
+      lower_is_stricter(@ceiling, @ceiling, plain.motion.energy_limit)
+    }
+  }
+
+  if not @is_in_doubt() and @plane.score() is :landed(millimetres) {
+    :landed(millimetres)
+  } else {
+    none
+  }
 }
 
 // Running these in order takes a plane that's aloft one step further.
@@ -83,6 +110,13 @@ pub inline fn Flyer.after(self, stage: Stage) -> Flyer {
   }
 
   next
+}
+
+// Returns the flyer after this many stages, taken in order from the start of a step.
+pub spec fn Flyer.staged(self, stages: Int) -> Flyer {
+  opaque
+
+  if stages <= 0 { self } else { @staged(stages - 1).after(Stage.all[(stages - 1) % 7]) }
 }
 
 inline fn Flyer.find_speed(edit self) {
@@ -153,6 +187,22 @@ inline fn Flyer.turn_nose(edit self) {
   shrink = 1.5 - 0.5 * (nose_x * nose_x + nose_y * nose_y)
   @plane.motion.nose_x = nose_x * shrink
   @plane.motion.nose_y = nose_y * shrink
+}
+
+// A burst doesn't change the score that's due. It may end with the first two stages of another
+// step.
+pub proof fn a_burst_keeps_its_course(flyer: Flyer, steps: u16, stages: Int, due: Score) {
+  require flyer.is_bound_for(due), stages == 7 * steps or stages == 7 * steps + 2
+
+  claim flyer.staged(stages).counted(steps).is_bound_for(due)
+
+  prove every plain: Plane {
+    if flyer.shadows(plain, 0) and plain.at_rest().score() == due {
+      flyer.staged(stages).counted(steps).is_bound_for(due)
+    }
+  } by {
+    a_burst_keeps_shadowing(flyer, plain, steps, stages)
+  }
 }
 
 // Ends a burst of this many steps. The count stops soon after the limit, so it can't overflow.
