@@ -191,14 +191,16 @@ inline fn Flyer.turn_nose(edit self) {
 
 // A burst doesn't change the score that's due. It may end with the first two stages of another
 // step.
-pub proof fn a_burst_keeps_its_course(flyer: Flyer, steps: u16, stages: Int, due: Score) {
-  require flyer.is_bound_for(due), stages == 7 * steps or stages == 7 * steps + 2
+pub proof fn a_burst_keeps_its_course(flyer: Flyer, steps: u16, stages: Int) {
+  require stages == 7 * steps or stages == 7 * steps + 2
 
-  claim flyer.staged(stages).counted(steps).is_bound_for(due)
+  claim every due: Score {
+    if flyer.is_bound_for(due) { flyer.staged(stages).counted(steps).is_bound_for(due) }
+  }
 
   prove every plain: Plane {
-    if flyer.shadows(plain, 0) and plain.at_rest().score() == due {
-      flyer.staged(stages).counted(steps).is_bound_for(due)
+    if flyer.shadows(plain, 0) {
+      flyer.staged(stages).counted(steps).is_bound_for(plain.at_rest().score())
     }
   } by {
     a_burst_keeps_shadowing(flyer, plain, steps, stages)

@@ -16,12 +16,42 @@ pub type Formation {
   work: Workings<Row> = Workings.filled(zeros),
 }
 
+// Returns what's in each lane.
+pub spec fn Formation.flyers(self) -> [Flyer] {
+  opaque
+
+  claim result.size == lanes
+  claim every lane in 0..lanes { identical(result[lane], @flyer(lane)) }
+
+  range_list(0, lanes).map(lane => @flyer(lane))
+}
+
+pub spec fn all_after(flyers: [Flyer], stage: Stage) -> [Flyer] {
+  opaque
+
+  flyers.map(flyer => flyer.after(stage))
+}
+
 pub inline fn Formation.run(edit self, stage: Stage) {
-  for lane in 0..lanes { @run_lane(lane, stage) }
+  claim identical(@flyers(), all_after((old self).flyers(), stage))
+
+  for lane in 0..lanes {
+    invariant every k in 0..lanes {
+      identical(
+        @flyers()[k],
+        if k < lane { (old self).flyers()[k].after(stage) } else { (old self).flyers()[k] },
+      )
+    }
+
+    @run_lane(lane, stage)
+  }
 }
 
 // Stores only what the stage changes, as storing the whole flyer is a fifth slower.
 inline fn Formation.run_lane(edit self, lane: Lane, stage: Stage) {
+  claim identical(@flyers()[lane], (old self).flyers()[lane].after(stage))
+  claim every k in 0..lanes { k == lane or identical(@flyers()[k], (old self).flyers()[k]) }
+
   next = @flyer(lane).after(stage)
   (motion, work) = (next.plane.motion, next.work)
   match stage {
@@ -60,6 +90,10 @@ inline fn Formation.run_lane(edit self, lane: Lane, stage: Stage) {
 
 // Ends a burst of steps. Returns a bit for each lane, which is set if it has no more flying to do.
 pub inline fn Formation.audit(edit self, steps: u16) -> u16 {
+  claim every lane in 0..lanes {
+    identical(@flyers()[lane], (old self).flyers()[lane].counted(steps))
+  }
+
   for lane in 0..lanes {
     @motions.steps[lane] = @flyer(lane).counted(steps).plane.motion.steps
   }
@@ -102,7 +136,7 @@ pub fn Formation.empty() -> Formation {
 // Folds and throws a plane in each lane.
 pub simd fn Formation.line_up(edit self, designs: Designs) {
   claim every lane in 0..lanes {
-    identical(@flyer(lane).plane, Plane.thrown(designs.get(lane)))
+    identical(@flyers()[lane], Flyer.new(Plane.thrown(designs.get(lane))))
   }
 
   for lane in 0..lanes { @put(lane, Flyer.new(Plane.thrown(designs.get(lane)))) }
@@ -163,6 +197,9 @@ inline fn Formation.motion(self, lane: Lane) -> Motion<F32, u32> {
 }
 
 pub inline fn Formation.put(edit self, lane: Lane, flyer: Flyer) {
+  claim identical(@flyers()[lane], flyer)
+  claim every k in 0..lanes { k == lane or identical(@flyers()[k], (old self).flyers()[k]) }
+
   plane = flyer.plane
   @frames.lift_slope[lane] = plane.frame.lift_slope
   @frames.stall[lane] = plane.frame.stall
@@ -195,4 +232,35 @@ pub inline fn Formation.put(edit self, lane: Lane, flyer: Flyer) {
   @work.lift[lane] = flyer.work.lift
   @work.drag[lane] = flyer.work.drag
   @work.moment[lane] = flyer.work.moment
+}
+
+pub spec fn all_staged(flyers: [Flyer], stages: Int) -> [Flyer] {
+  opaque
+
+  claim result.size == flyers.size
+  claim every i in 0..flyers.size { identical(result[i], flyers[i].staged(stages)) }
+
+  flyers.map(flyer => flyer.staged(stages))
+}
+
+pub proof fn no_stages(flyers: [Flyer], stages: Int) {
+  about all_staged(flyers, stages)
+  claim if stages == 0 { identical(all_staged(flyers, stages), flyers) }
+}
+
+pub proof fn the_next_stage(flyers: [Flyer], stages: Int, stage: Stage) {
+  about all_after(all_staged(flyers, stages), stage)
+  claim if stages >= 0 and stages % 7 == Int(stage) {
+    identical(all_after(all_staged(flyers, stages), stage), all_staged(flyers, stages + 1))
+  }
+}
+
+pub proof fn the_nose_can_wait(flyers: [Flyer], stage: Stage) {
+  about all_after(all_after(flyers, stage), :nose)
+  claim if stage is :speed | :airflow {
+    identical(
+      all_after(all_after(flyers, stage), :nose),
+      all_after(all_after(flyers, :nose), stage),
+    )
+  }
 }

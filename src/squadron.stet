@@ -1,8 +1,10 @@
 // Flies many planes at once, in formations. Each gets exactly the score that it would get alone.
+part squadron_proofs
+
 import ./design { lanes }
 import ./flight { Plane, Score }
-import ./flyer { Flyer, Stage }
-import ./formation { Formation }
+import ./flyer { Flyer, Stage, a_burst_keeps_its_course }
+import ./formation { Formation, all_after, all_staged }
 
 // This many formations fit in a core's fastest cache.
 const most_formations = 16
@@ -105,6 +107,13 @@ fn Squadron.remove(edit self, seat: Seat) {
 
 // Returns each formation's audit.
 simd fn Squadron.fly_burst(edit self) -> [u16; most_formations] {
+  claim @flying == old @flying and @numbers == old @numbers
+  claim every seat in 0..@flying {
+    every due: Score {
+      if (old self).seated(seat).is_bound_for(due) { @seated(seat).is_bound_for(due) }
+    }
+  }
+
   count = @in_use()
   match count {
     1 => @fly_few<1>()
@@ -113,8 +122,41 @@ simd fn Squadron.fly_burst(edit self) -> [u16; most_formations] {
     else => @fly_relay(count)
   }
 
+  spec stages = 7 * burst_steps + if 3 <= count < least_for_relay or count == 0 { 2 } else { 0 }
+  prove every p in 0..count { @has_run(old self, p, stages) }
+  spec flown = self
   var stopped = [u16(0); most_formations]
-  for position in 0..count { stopped[position] = @formations[position].audit(burst_steps) }
+  for position in 0..count {
+    invariant every p in position..count {
+      identical(@formations[p].flyers(), flown.formations[p].flyers())
+    }
+
+    invariant every p in 0..position {
+      every lane in 0..lanes {
+        identical(
+          @formations[p].flyers()[lane],
+          flown.formations[p].flyers()[lane].counted(burst_steps),
+        )
+      }
+    }
+
+    stopped[position] = @formations[position].audit(burst_steps)
+  }
+
+  prove every seat in 0..@flying {
+    identical(@seated(seat), (old self).seated(seat).staged(stages).counted(burst_steps))
+  } by {
+    prove flown.has_run(old self, seat / lanes, stages)
+  }
+
+  prove every seat in 0..@flying {
+    every due: Score {
+      if (old self).seated(seat).is_bound_for(due) { @seated(seat).is_bound_for(due) }
+    }
+  } by {
+    a_burst_keeps_its_course((old self).seated(seat), burst_steps, stages)
+  }
+
   stopped
 }
 
@@ -122,27 +164,70 @@ simd fn Squadron.fly_burst(edit self) -> [u16; most_formations] {
 // loop, seven formations are at seven different stages, and the core always has work that's ready.
 simd fn Squadron.fly_relay(edit self, count: Formations) {
   require count >= least_for_relay
+  claim every p in 0..count { @has_run(old self, p, 7 * burst_steps) }
 
-  @run(:speed, 0, 6)
-  @run(:airflow, 0, 5)
-  @run(:attack, 0, 4)
-  @run(:stall, 0, 3)
-  @run(:coefficients, 0, 2)
-  @run(:forces, 0, 1)
+  @start_relay()
 
   // These are the formations that the stages have just been run on, in the stages' order.
   var at: [Position; 7] = [5, 4, 3, 2, 1, 0, 0]
-  for _ in 6..burst_steps * count {
-    at = [if at[0] + 1 < count { at[0] + 1 } else { 0 }, at[0], at[1], at[2], at[3], at[4], at[5]]
+  spec var step = 0
+  for turn in 6..burst_steps * count {
+    invariant step >= 0 and turn == step * count + at[0] + 1
+    invariant is_in_line(at, count)
+    invariant every p in 0..count { @has_run(old self, p, relay_stages(count, step, at[0], p)) }
 
-    // Any order gives the same answers. This was the fastest, as it spreads out the divisions.
-    @formations[at[5]].run(:forces)
-    @formations[at[3]].run(:stall)
-    @formations[at[4]].run(:coefficients)
-    @formations[at[0]].run(:speed)
-    @formations[at[2]].run(:attack)
-    @formations[at[1]].run(:airflow)
-    @formations[at[6]].run(:nose)
+    spec was = at
+    spec step += if at[0] + 1 < count { 0 } else { 1 }
+    at = [if at[0] + 1 < count { at[0] + 1 } else { 0 }, at[0], at[1], at[2], at[3], at[4], at[5]]
+    @take_turn(at)
+    prove every p in 0..count { @has_run(old self, p, relay_stages(count, step, at[0], p)) } by {
+      a_turn_keeps_order((old self).formations[p].flyers(), count, step, was, at, p)
+    }
+  }
+
+  prove step == burst_steps - 1 and at[0] == count - 1
+  @finish_relay(count)
+  prove every p in 0..count { @has_run(old self, p, 7 * burst_steps) } by {
+    the_finish_ends_the_step((old self).formations[p].flyers(), burst_steps - 1, count - p)
+  }
+}
+
+inline fn Squadron.start_relay(edit self) {
+  claim every p in 0..most_formations { @has_run(old self, p, max(6 - p, 0)) }
+
+  prove every p in 0..most_formations { @has_run(old self, p, 0) }
+  @run(:speed, 0, 6)
+  prove every p in 0..most_formations { @has_run(old self, p, (6 - p).clamp(0, 1)) }
+  @run(:airflow, 0, 5)
+  prove every p in 0..most_formations { @has_run(old self, p, (6 - p).clamp(0, 2)) }
+  @run(:attack, 0, 4)
+  prove every p in 0..most_formations { @has_run(old self, p, (6 - p).clamp(0, 3)) }
+  @run(:stall, 0, 3)
+  prove every p in 0..most_formations { @has_run(old self, p, (6 - p).clamp(0, 4)) }
+  @run(:coefficients, 0, 2)
+  prove every p in 0..most_formations { @has_run(old self, p, (6 - p).clamp(0, 5)) }
+  @run(:forces, 0, 1)
+}
+
+inline fn Squadron.take_turn(edit self, at: [Position; 7]) {
+  claim every p in 0..most_formations {
+    identical(@formations[p].flyers(), after_turn((old self).formations[p].flyers(), at, p))
+  }
+
+  // Any order gives the same answers. This was the fastest, as it spreads out the divisions.
+  @run_one(at[5], :forces)
+  @run_one(at[3], :stall)
+  @run_one(at[4], :coefficients)
+  @run_one(at[0], :speed)
+  @run_one(at[2], :attack)
+  @run_one(at[1], :airflow)
+  @run_one(at[6], :nose)
+}
+
+inline fn Squadron.finish_relay(edit self, count: Formations) {
+  require count >= least_for_relay
+  claim every p in 0..count {
+    identical(@formations[p].flyers(), after_finish((old self).formations[p].flyers(), count - p))
   }
 
   @run(:airflow, count - 1, count)
@@ -156,8 +241,12 @@ simd fn Squadron.fly_relay(edit self, count: Formations) {
 // With too few formations for a relay, they all go through the stages together. A step's first two
 // stages overlap the end of the one before, and only change the workings.
 simd fn Squadron.fly_abreast(edit self, count: Formations) {
+  claim every p in 0..count { @has_run(old self, p, 7 * burst_steps + 2) }
+
   @run_both(:speed, :airflow, count)
-  for _ in 0..burst_steps {
+  for step in 0..burst_steps {
+    invariant every p in 0..count { @has_run(old self, p, 7 * step + 2) }
+
     @run_both(:attack, :stall, count)
     @run(:coefficients, 0, count)
     @run_both(:forces, :speed, count)
@@ -168,26 +257,65 @@ simd fn Squadron.fly_abreast(edit self, count: Formations) {
 // One or two formations can't keep a core busy, so all that counts is the length of a step's chain.
 // It's shortest with local copies, which stay in registers.
 simd fn Squadron.fly_few<count>(edit self) {
+  claim every p in 0..count { @has_run(old self, p, 7 * burst_steps) }
+
   var few = [@formations[0]; count]
   for position in 1..count { few[position] = @formations[position] }
-  for _ in 0..burst_steps {
-    for position in 0..count { few[position].run(:speed) }
-    for position in 0..count { few[position].run(:airflow) }
-    for position in 0..count { few[position].run(:attack) }
-    for position in 0..count { few[position].run(:stall) }
-    for position in 0..count { few[position].run(:coefficients) }
-    for position in 0..count { few[position].run(:forces) }
-    for position in 0..count { few[position].run(:nose) }
+  for step in 0..burst_steps {
+    invariant every p in 0..count {
+      identical(few[p].flyers(), all_staged(@formations[p].flyers(), 7 * step))
+    }
+
+    run_each(edit few, :speed)
+    run_each(edit few, :airflow)
+    run_each(edit few, :attack)
+    run_each(edit few, :stall)
+    run_each(edit few, :coefficients)
+    run_each(edit few, :forces)
+    run_each(edit few, :nose)
   }
 
   for position in 0..count { @formations[position] = few[position] }
 }
 
+inline fn run_each<count>(edit few: [Formation; count], stage: Stage) {
+  claim every p in 0..count {
+    identical(few[p].flyers(), all_after((old few)[p].flyers(), stage))
+  }
+
+  for position in 0..count { few[position].run(stage) }
+}
+
+inline fn Squadron.run_one(edit self, position: Position, stage: Stage) {
+  claim every p in 0..most_formations {
+    identical(
+      @formations[p].flyers(),
+      after_if(p == position, (old self).formations[p].flyers(), stage),
+    )
+  }
+
+  @formations[position].run(stage)
+}
+
 inline fn Squadron.run(edit self, stage: Stage, start: Formations, end: Formations) {
+  claim every p in 0..most_formations {
+    identical(
+      @formations[p].flyers(),
+      after_if(start <= p < end, (old self).formations[p].flyers(), stage),
+    )
+  }
+
   for position in start..end { @formations[position].run(stage) }
 }
 
 inline fn Squadron.run_both(edit self, first: Stage, second: Stage, count: Formations) {
+  claim every p in 0..count {
+    identical(
+      @formations[p].flyers(),
+      all_after(all_after((old self).formations[p].flyers(), first), second),
+    )
+  }
+
   for position in 0..count {
     @formations[position].run(first)
     @formations[position].run(second)
