@@ -14,7 +14,7 @@ const blown_up = half - 1
 
 pub fn report_of(trial: u32, score: Score) -> Report {
   require if score is :landed(millimetres) { farthest - blown_up < millimetres <= farthest }
-  claim trial_of(result) == trial and score_of(result) == score
+  claim is_report_of(result, trial, score)
 
   shortfall = match score {
     :landed(millimetres) => farthest - millimetres
@@ -22,6 +22,12 @@ pub fn report_of(trial: u32, score: Score) -> Report {
   }
 
   u64(shortfall) * half + trial
+}
+
+pub spec fn is_report_of(report: Report, trial: Int, score: Score) -> Bool {
+  opaque
+
+  trial_of(report) == trial and score_of(report) == score
 }
 
 pub fn trial_of(report: Report) -> u32 { u32(report % half) }

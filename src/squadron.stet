@@ -4,6 +4,7 @@ part squadron_proofs
 import ./design { lanes }
 import ./flight { Plane, Score }
 import ./flyer { Flyer, Stage, a_burst_keeps_its_course }
+import ./ranking { Report, is_report_of, report_of }
 import ./formation { Formation, all_after, all_staged }
 
 // This many formations fit in a core's fastest cache.
@@ -30,46 +31,68 @@ type Squadron {
   flying: Seats = 0,
 }
 
-// Flies the planes numbered 0 to `count - 1`, and reports each one's number with the score that
-// `flight.fly` would give it. They land in any order.
-//
-// Planes are only made as there's room for them. `line_up` fills a formation with the plane that
-// has the given number and those after it, and any past the last one are ignored.
-pub fn fly_all(count: Size, line_up: fn(Size, edit Formation), report: fn(Size, Score)) {
+// Makes the plane that has any trial number.
+pub trait Hangar {
+  plane(self, trial: Size) -> Plane
+
+  // Fills a formation with the plane that has this number, and those after it.
+  line_up(self, first: Size, edit formation: Formation)
+    claim every lane in 0..lanes {
+      identical(formation.flyers()[lane], Flyer.new(@plane(first + lane)))
+    }
+}
+
+// This is the score that `flight.fly` gives the plane.
+pub spec fn score_due<H: Hangar>(hangar: H, trial: Size) -> Score {
+  hangar.plane(trial).at_rest().score()
+}
+
+// Flies the trials from `start` on, and fills in their reports. Planes are only made as there's
+// room for them.
+pub fn fly_all<H: Hangar>(hangar: H, start: Size, edit reports: [Report]) {
+  require start + reports.size <= 1 << 32
+  claim every i in 0..reports.size {
+    is_report_of(reports[i], start + i, score_due(hangar, start + i))
+  }
+
+  count = reports.size
   if count == 0 { return }
 
   // Similar planes land together, so the squadron is sized to avoid a last wave of only a few.
   waves = count.ceil_div(seats)
   var launched: Size = min(count, count.ceil_div(waves).round_up(lanes))
-  var squadron = Squadron {}, waiting = Formation.empty()
-  squadron.flying = launched
-  for position in 0..squadron.in_use() {
-    line_up(position * lanes, edit squadron.formations[position])
-  }
-
-  for seat in 0..launched { squadron.numbers[seat] = seat }
-  for seat in launched..squadron.in_use() * lanes { squadron.clear(seat) }
-
+  var squadron = Squadron.lined_up(hangar, start, launched), waiting = Formation.empty()
   while squadron.flying > 0 {
+    invariant launched <= count and squadron.is_on_course(hangar, start, launched)
+    invariant squadron.accounts_for(hangar, start, reports, launched)
+    invariant launched == count or holds_the_next(waiting, hangar, start, launched)
+
     stopped = squadron.fly_burst()
 
     // Going backward, a plane that's moved up from the last seat has already been looked at.
     for position in reverse 0..squadron.in_use() {
+      invariant launched <= count and squadron.is_on_course(hangar, start, launched)
+      invariant squadron.accounts_for(hangar, start, reports, launched)
+      invariant launched == count or holds_the_next(waiting, hangar, start, launched)
+
       var left = stopped[position]
       while left != 0 {
+        invariant launched <= count and squadron.is_on_course(hangar, start, launched)
+        invariant squadron.accounts_for(hangar, start, reports, launched)
+        invariant launched == count or holds_the_next(waiting, hangar, start, launched)
+
         lane = lanes - 1 - left.leading_zeros()
         left ^= u16(1) << lane
         seat = position * lanes + lane
         if seat >= squadron.flying { continue }
 
-        number = squadron.numbers[seat]
-        report(number, squadron.flyer(seat).score() else score_alone(number, line_up))
+        reports[squadron.numbers[seat]] = squadron.report(seat, hangar, start)
         if launched == count {
           squadron.remove(seat)
           continue
         }
 
-        if launched % lanes == 0 { line_up(launched, edit waiting) }
+        if launched % lanes == 0 { hangar.line_up(start + launched, edit waiting) }
         squadron.put(seat, launched, waiting.flyer(launched % lanes))
         launched += 1
       }
@@ -77,21 +100,59 @@ pub fn fly_all(count: Size, line_up: fn(Size, edit Formation), report: fn(Size, 
   }
 }
 
-fn score_alone(number: Size, line_up: fn(Size, edit Formation)) -> Score {
-  var again = Formation.empty()
-  line_up(number, edit again)
-  flight.fly(again.flyer(0).plane).score
+fn Squadron.lined_up<H: Hangar>(hangar: H, start: Size, count: Seats) -> Squadron {
+  require start <= 1 << 32
+  claim result.flying == count and result.is_on_course(hangar, start, count)
+  claim every seat in 0..count { result.numbers[seat] == seat }
+
+  var squadron = Squadron { flying: count }
+  for position in 0..squadron.in_use() {
+    invariant every seat in 0..position * lanes {
+      squadron.seated(seat).is_bound_for(score_due(hangar, start + seat))
+    }
+
+    hangar.line_up(start + position * lanes, edit squadron.formations[position])
+  }
+
+  for seat in 0..count { squadron.numbers[seat] = seat }
+  for seat in count..squadron.in_use() * lanes {
+    invariant squadron.flying == count and every k in 0..count { squadron.numbers[k] == k }
+    invariant squadron.is_on_course(hangar, start, count)
+
+    squadron.clear(seat)
+  }
+
+  squadron
+}
+
+// A flight that's in doubt is flown again by the plain code.
+inline fn Squadron.report<H: Hangar>(self, seat: Seat, hangar: H, start: Size) -> Report {
+  spec due = score_due(hangar, start + @numbers[seat])
+  require start + @numbers[seat] < 1 << 32
+  claim if @seated(seat).is_bound_for(due) { is_report_of(result, start + @numbers[seat], due) }
+
+  trial = u32(start + @numbers[seat])
+  report_of(trial, @flyer(seat).score() else flight.fly(hangar.plane(trial)).score)
 }
 
 fn Squadron.in_use(self) -> Formations { @flying.ceil_div(lanes) }
 
 inline fn Squadron.flyer(self, seat: Seat) -> Flyer {
+  claim identical(result, @seated(seat))
+
   @formations[seat / lanes].flyer(seat % lanes)
 }
 
-fn Squadron.clear(edit self, seat: Seat) { @formations[seat / lanes].clear(seat % lanes) }
+fn Squadron.clear(edit self, seat: Seat) {
+  claim @flying == old @flying and @numbers == old @numbers and @only_changes(old self, seat)
+
+  @formations[seat / lanes].clear(seat % lanes)
+}
 
 inline fn Squadron.put(edit self, seat: Seat, number: Size, flyer: Flyer) {
+  claim identical(@seated(seat), flyer) and @numbers[seat] == number
+  claim @flying == old @flying and @only_changes(old self, seat)
+
   @formations[seat / lanes].put(seat % lanes, flyer)
   @numbers[seat] = number
 }
@@ -99,6 +160,11 @@ inline fn Squadron.put(edit self, seat: Seat, number: Size, flyer: Flyer) {
 // The last plane takes the seat.
 fn Squadron.remove(edit self, seat: Seat) {
   require seat < @flying
+  claim @flying == old @flying - 1
+  claim every k in 0..@flying {
+    spec was = if k == seat { @flying } else { k }
+    identical(@seated(k), (old self).seated(was)) and @numbers[k] == (old self).numbers[was]
+  }
 
   @flying -= 1
   if seat != @flying { @put(seat, @numbers[@flying], @flyer(@flying)) }

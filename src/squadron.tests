@@ -1,22 +1,22 @@
 import random
 import ./samples { Defect, Dials, altered, dialed, glider, spoiled }
 
-fn scores(planes: [Plane]) -> List<Score> {
-  var reported = List<Score?>.filled(planes.size, none)
-  fly_all(
-    planes.size,
-    (first, edit formation) => {
-      for lane, plane in planes[first..].first_items(lanes) {
-        formation.put(lane, Flyer.new(plane))
-      }
-    },
-    (number, score) => {
-      expect reported[number] is none
-      reported[number] = score
-    },
-  )
+type Shelf { planes: List<Plane> }
 
-  reported.map(score => score else panic("a plane wasn't reported"))
+// A formation's lanes past the last plane get it again.
+Shelf is Hangar {
+  fn plane(self, trial: Size) -> Plane { @planes[min(trial, @planes.size - 1)] }
+
+  fn line_up(self, first: Size, edit formation: Formation) {
+    for lane in 0..lanes { formation.put(lane, Flyer.new(@plane(first + lane))) }
+  }
+}
+
+fn scores(planes: [Plane]) -> List<Score> {
+  var reports = List<Report>.filled(planes.size, u64.max_value())
+  fly_all(Shelf { planes: copy planes }, 0, edit reports)
+  for trial, report in reports { expect ranking.trial_of(report) == trial }
+  reports.map(report => ranking.score_of(report))
 }
 
 fn plain_scores(planes: [Plane]) -> List<Score> { planes.map(plane => flight.fly(plane).score) }

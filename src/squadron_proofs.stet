@@ -5,6 +5,48 @@ spec fn Squadron.seated(self, seat: Seat) -> Flyer {
   @formations[seat / lanes].flyers()[seat % lanes]
 }
 
+spec fn Squadron.only_changes(self, before: Squadron, seat: Seat) -> Bool {
+  every k in 0..seats {
+    k == seat or (identical(@seated(k), before.seated(k)) and @numbers[k] == before.numbers[k])
+  }
+}
+
+// Each plane in the air is one that's been launched, and is bound for the score that it's due.
+spec fn Squadron.is_on_course<H: Hangar>(self, hangar: H, start: Size, launched: Size) -> Bool {
+  start + launched <= 1 << 33 and every seat in 0..@flying {
+    @numbers[seat] < launched
+      and @seated(seat).is_bound_for(score_due(hangar, start + @numbers[seat]))
+  }
+}
+
+// Each plane that's been launched has its report, or is in the air.
+spec fn Squadron.accounts_for<H: Hangar>(
+  self,
+  hangar: H,
+  start: Size,
+  reports: [Report],
+  launched: Size,
+) -> Bool {
+  launched <= reports.size and start + launched <= 1 << 32 and every i in 0..launched {
+    is_report_of(reports[i], start + i, score_due(hangar, start + i))
+      or any seat in 0..@flying { @numbers[seat] == i }
+  }
+}
+
+// Unless a new formation is due, the next planes are waiting in their lanes.
+spec fn holds_the_next<H: Hangar>(
+  waiting: Formation,
+  hangar: H,
+  start: Size,
+  launched: Size,
+) -> Bool {
+  start + launched <= 1 << 32
+    and (launched % lanes == 0 or every lane in 0..lanes {
+      waiting.flyers()[lane]
+        .is_bound_for(score_due(hangar, start + launched - launched % lanes + lane))
+    })
+}
+
 spec fn Squadron.has_run(self, start: Squadron, position: Position, stages: Int) -> Bool {
   identical(@formations[position].flyers(), all_staged(start.formations[position].flyers(), stages))
 }

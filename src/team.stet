@@ -9,8 +9,9 @@ import ./board { Board }
 import ./design { lanes }
 import ./evolution { Champion, Replica }
 import ./flight { Plane }
+import ./formation { Formation }
 import ./ranking { Report, report_of }
-import ./squadron
+import ./squadron { Hangar }
 
 // The number of flights in each generation.
 pub type Trials = u32 where it >= 1
@@ -112,19 +113,21 @@ fn next_patience(patience: Duration, waited: Duration) -> Duration {
   if waited > long_wait { patience / 4 } else { min(patience + most_patience / 50, most_patience) }
 }
 
-// Fills in the reports of the trials from `start` on. The workers take turns to make a formation of
-// planes, which all fly in one squadron.
+// The workers take turns to make a formation of planes, which all fly in one squadron.
+Crew is Hangar {
+  fn plane(self, trial: Size) -> Plane { Plane.thrown(@workers[0].trial_design(trial)) }
+
+  fn line_up(self, first: Size, edit formation: Formation) {
+    formation.line_up(@workers[first / lanes % @workers.size].trial_designs(first))
+  }
+}
+
+// Fills in the reports of the trials from `start` on.
 fn Crew.fly(self, start: Size, edit reports: [Report]) {
   require start + reports.size <= 1 << 32
-  tested claim every i, report in reports { report == report_alone(@workers[0], start + i) }
+  claim every i, report in reports { report == report_alone(@workers[0], start + i) }
 
-  squadron.fly_all(
-    reports.size,
-    (i, edit formation) => {
-      formation.line_up(@workers[i / lanes % @workers.size].trial_designs(start + i))
-    },
-    (i, score) => { reports[i] = report_of(u32(start + i), score) },
-  )
+  squadron.fly_all(self, start, edit reports)
 }
 
 fn Crew.learn(edit self, edit reports: [Report]) {
