@@ -2,24 +2,35 @@ import ./ranking { report_of, trial_of }
 
 fn sizes(board: Board) -> List<Size> { board.threads.map(thread => thread.share.size) }
 
+fn recipe_of(trials: Int) -> Recipe { Recipe { seed: 1, generations: 1, trials: u32(trials) } }
+
+fn new_board(trials: Int, threads: Size) -> Board {
+  Board.new(recipe_of(trials), threads, Clock.monotonic())
+}
+
+// The board never looks at a score, so nothing needs to be flown.
+fn Board.post_share(edit self, thread: Size, generation: Size, share: Share, now: MonotonicTime) {
+  reports = List.filled_by(share.size, i => report_of(u32(share.start + i), :blew_up))
+  @post(thread, Posting.new(@recipe, generation, share.start, reports), now)
+}
+
 // Each thread reports in turn, after a time that depends on its number and the size of its share.
 fn Board.run_generation(edit self, time_taken: fn(Size, Size) -> Duration) {
-  start = @dealt_at
+  (start, generation) = (@dealt_at, @finished + 1)
   for thread in 0..@threads.size {
     share = @share(thread)
-    reports = List.filled_by(share.size, i => report_of(u32(share.start + i), :blew_up))
-    @post(thread, reports, start + time_taken(thread, share.size))
+    @post_share(thread, generation, share, start + time_taken(thread, share.size))
   }
 }
 
 test "shares start even, in whole packs" {
-  expect sizes(Board.new(10, 4, Clock.monotonic())) == [4, 2, 2, 2]
-  expect sizes(Board.new(512, 3, Clock.monotonic())) == [176, 176, 160]
+  expect sizes(new_board(10, 4)) == [4, 2, 2, 2]
+  expect sizes(new_board(512, 3)) == [176, 176, 160]
 }
 
 test "a slow thread is given less, and one that's only a little slower isn't" {
   (slow_micros, expected) = each((21, [160, 144, 144, 64]), (11, [128, 128, 128, 128]))
-  var board = Board.new(512, 4, Clock.monotonic())
+  var board = new_board(512, 4)
   for _ in 0..10 {
     board.run_generation(
       (thread, size) => 1us * size * (if thread == 3 { slow_micros } else { 10 })
@@ -36,13 +47,13 @@ test "however long the threads take, each has a share, and each trial is flown o
 ) {
   threads = 1 + Int(extra_threads) % 9
   trials = threads + spare_trials
-  var board = Board.new(u32(trials), threads, Clock.monotonic())
+  var board = new_board(trials, threads)
   for generation, delay in delays {
     expect not board.has_finished(generation + 1)
     board.run_generation((thread, _) => 1us * Int(delay.rotate_left(7 * thread % 32)))
     expect board.has_finished(generation + 1)
     var reports = List<Report>.filled(trials, 0)
-    board.read_reports(edit reports)
+    board.read_reports(board.recipe, generation + 1, edit reports)
     expect reports.map(report => Int(trial_of(report))) == List.filled_by(trials, i => i)
     expect sizes(board).all(size => size >= 1)
   }

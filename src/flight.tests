@@ -1,6 +1,6 @@
 import ./samples { Defect, Dials, altered, dialed, glider, spoiled }
 import ./team
-import ./evolution { Replica }
+import ./pedigree { Recipe }
 
 fn metres_flown(plane: Plane) -> F64 {
   :landed(millimetres) = fly(plane).score else panic("the flight blew up")
@@ -67,7 +67,7 @@ test "every design lands, and never climbs higher than its throw allows" (dials:
 
 // Evolution is better than any random test at finding a simulation's errors.
 test "a bred champion loses energy all the way, and flies as far in finer steps" {
-  bred = team.breed(Replica.new(each(1, 2, 42)), 12, 32, 1, 1, _ => {})
+  bred = team.breed(Recipe { seed: each(1, 2, 42), generations: 12, trials: 32 }, 1, 1, _ => {})
   thrown = Plane.thrown(bred[0].champion.design)
 
   var plane = copy thrown

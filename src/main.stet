@@ -8,7 +8,6 @@ import cores
 import io
 import system
 import ./display
-import ./evolution { Replica }
 import ./flight { Plane }
 import ./pedigree { Generations, Pedigree, Recipe }
 import ./team { Trials, Workers, bred_alone, is_earned }
@@ -52,28 +51,21 @@ fn breed(seed: u64, options: Breed) -> u8 {
 // Prints its progress as it goes.
 fn evolve(recipe: Recipe, workers: Workers) -> Pedigree {
   // The right side doesn't mention the workers, so their number can't matter.
-  tested claim identical(
+  claim identical(
     result.champion,
     bred_alone(recipe.seed, recipe.trials, recipe.generations).champion,
   )
   tested claim is_earned(result.champion)
 
   start = Clock.monotonic()
-  ancestor = Replica.new(recipe.seed)
   Console.print("{display.heading(recipe)}\n")
-  Console.print(display.progress(0, ancestor.champion.score))
-  copies = team.breed(
-    ancestor,
-    recipe.generations,
-    recipe.trials,
-    workers,
-    cores.count(),
-    replica => {
-      if display.is_milestone(replica.generation) or replica.generation == recipe.generations {
-        Console.print(display.progress(replica.generation, replica.champion.score))
-      }
-    },
-  )
+  copies = team.breed(recipe, workers, cores.count(), replica => {
+    if display.is_milestone(replica.generation)
+        or replica.generation == 0
+        or replica.generation == recipe.generations {
+      Console.print(display.progress(replica.generation, replica.champion.score))
+    }
+  })
 
   if not copies.all(replica => replica == copies[0] and replica.bits() == copies[0].bits()) {
     panic("the workers' copies disagree")

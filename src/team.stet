@@ -5,11 +5,12 @@
 // take turns. In each generation a thread flies its share, posts its reports on the board, waits
 // for everyone else's, and learns from them all.
 import cores
-import ./board { Board }
+import ./board { Board, Notices, Posting, Share, are_due }
 import ./design { lanes }
 import ./evolution { Champion, Replica }
 import ./flight { Plane }
 import ./formation { Formation }
+import ./pedigree { Recipe }
 import ./ranking { Report, report_of }
 import ./squadron { Hangar }
 
@@ -23,20 +24,21 @@ const most_patience = 1ms
 // A wait this long suggests that another thread has no core to run on, and could use ours.
 const long_wait = 2ms
 
-locked port Notices = Board { share, post, has_finished, read_reports }
+// The workers on one thread, after this many generations.
+type Crew { recipe: Recipe, generation: Size, workers: List<Replica> } where workers.size >= 1
+  // Each copy is, to the last bit, the one that a single copy would be. So all of them agree, on
+  // this thread and on every other.
+  claim every replica in @workers {
+    identical(replica, bred_alone(@recipe.seed, @recipe.trials, @generation))
+  }
 
-// The workers' copies as the search ends.
-type Finishers { replicas: List<Replica> = [] }
+// The crews as the search ends.
+type Finishers { crews: List<Crew> = [] }
 
-fn Finishers.add(edit self, replicas: [Replica]) { @replicas.extend(replicas) }
-fn Finishers.all(self) -> List<Replica> { @replicas }
+fn Finishers.add(edit self, crew: Crew) { @crews.push(crew) }
+fn Finishers.all(self) -> List<Crew> { @crews }
 
 locked port Finish = Finishers { add, all }
-
-// The workers on one thread.
-type Crew { workers: List<Replica> } where workers.size >= 1
-  // The copies agree to the last bit.
-  claim every replica in @workers { identical(replica, @workers[0]) }
 
 // Flying the champion again gives its score.
 pub spec fn is_earned(champion: Champion) -> Bool {
@@ -58,43 +60,93 @@ pub spec fn report_alone(replica: Replica, trial: Size) -> Report {
   report_of(u32(trial), Plane.thrown(replica.trial_design(trial)).at_rest().score())
 }
 
-// Breeds on from `start`, and returns each worker's copy. As each generation ends, one worker shows
-// its own to `watch`. A worker that would have no trial to fly isn't started.
+// The first generation is number 1.
+pub spec fn report_due(recipe: Recipe, generation: Int, trial: Int) -> Report {
+  opaque
+
+  if not (0 <= trial < recipe.trials) { return 0 }
+  report_alone(bred_alone(recipe.seed, recipe.trials, generation - 1), trial)
+}
+
+// Returns each worker's copy as the search ends. One worker shows its own to `watch`, at the start
+// and as each generation ends. A worker that would have no trial to fly isn't started.
 pub fn breed(
-  start: Replica,
-  generations: Size,
-  trials: Trials,
+  recipe: Recipe,
   workers: Workers,
   core_count: Workers,
   watch: concurrent fn(Replica),
 ) -> List<Replica> {
-  hired = min(workers, Int(trials))
+  claim every replica in result {
+    identical(replica, bred_alone(recipe.seed, recipe.trials, recipe.generations))
+  }
+
+  hired = min(workers, Int(recipe.trials))
   threads = min(hired, core_count)
-  with Notices = Board.new(trials, threads, Clock.monotonic()), Finish = Finishers {} {
+  crews = with Notices = Board.new(recipe, threads, Clock.monotonic()), Finish = Finishers {} {
     cores.each(threads, thread => {
-      var crew = Crew { workers: List.filled((hired - thread).ceil_div(threads), start) }
-      var reports = List<Report>.filled(trials, 0)  // This holds our share's, and then everyone's.
+      var crew = Crew.new(recipe, (hired - thread).ceil_div(threads))
+      if thread == 0 { watch(crew.workers[0]) }
+
+      // This holds our share's, and then everyone's.
+      var reports = List<Report>.filled(recipe.trials, 0)
       var patience = most_patience
-      for generation in 1..=generations {
+      while crew.generation < recipe.generations {
         share = Notices.share(thread)
         started = Clock.monotonic()
         crew.fly(share.start, edit reports[..share.size])
-        ended = Clock.monotonic()
-        Notices.post(thread, reports[..share.size], ended)
-
-        // Spinning for longer than it worked would waste most of a core that others may need.
-        waited = wait_for(generation, min(patience, ended - started))
-        patience = next_patience(patience, waited)
-        Notices.read_reports(edit reports)
+        exchange(
+          crew.recipe,
+          crew.generation + 1,
+          thread,
+          share,
+          started,
+          edit reports,
+          edit patience,
+        )
         crew.learn(edit reports)
         if thread == 0 { watch(crew.workers[0]) }
       }
 
-      Finish.add(crew.workers)
+      Finish.add(crew)
     })
 
     Finish.all()
   }
+
+  var copies = List<Replica>()
+  for crew in crews {
+    if crew.recipe != recipe or crew.generation != recipe.generations {
+      panic("a crew finished another search")
+    }
+
+    copies.extend(crew.workers)
+  }
+
+  copies
+}
+
+// Posts the share's reports, which are at the start of `reports`, and replaces them with
+// everyone's.
+fn exchange(
+  recipe: Recipe,
+  generation: Size,
+  thread: Size,
+  share: Share,
+  started: MonotonicTime,
+  edit reports: [Report],
+  edit patience: Duration,
+) {
+  proved require share.size <= reports.size
+    and are_due(reports[..share.size], recipe, generation, share.start)
+  claim reports.size == recipe.trials and are_due(reports, recipe, generation, 0)
+
+  ended = Clock.monotonic()
+  Notices.post(thread, Posting.new(recipe, generation, share.start, reports[..share.size]), ended)
+
+  // Spinning for longer than it worked would waste most of a core that others may need.
+  waited = wait_for(generation, min(patience, ended - started))
+  patience = next_patience(patience, waited)
+  Notices.read_reports(recipe, generation, edit reports)
 }
 
 // Sleeps once its patience has run out. Returns how long the wait was.
@@ -113,6 +165,10 @@ fn next_patience(patience: Duration, waited: Duration) -> Duration {
   if waited > long_wait { patience / 4 } else { min(patience + most_patience / 50, most_patience) }
 }
 
+fn Crew.new(recipe: Recipe, size: Size) -> Crew {
+  Crew { recipe, generation: 0, workers: List.filled(size, Replica.new(recipe.seed)) }
+}
+
 // The workers take turns to make a formation of planes, which all fly in one squadron.
 Crew is Hangar {
   fn plane(self, trial: Size) -> Plane { Plane.thrown(@workers[0].trial_design(trial)) }
@@ -124,15 +180,19 @@ Crew is Hangar {
 
 // Fills in the reports of the trials from `start` on.
 fn Crew.fly(self, start: Size, edit reports: [Report]) {
-  require start + reports.size <= 1 << 32
-  claim every i, report in reports { report == report_alone(@workers[0], start + i) }
+  require start + reports.size <= @recipe.trials
+  claim are_due(reports, @recipe, @generation + 1, start)
 
   squadron.fly_all(self, start, edit reports)
 }
 
 fn Crew.learn(edit self, edit reports: [Report]) {
-  claim identical(@workers[0], (old self).workers[0].learned(old reports))
+  proved require reports.size == @recipe.trials and are_due(reports, @recipe, @generation + 1, 0)
 
+  spec before = @workers[0]
+  prove reports == reports_alone(before, @recipe.trials)
   ranking.rank_in_place(edit reports)
   @workers = @workers.map(replica => replica.learned_from_ranking(reports))
+  @generation += 1
+  prove identical(@workers[0], before.learned(old reports))
 }

@@ -21,10 +21,10 @@ test "every worker keeps up with the plain version" (
   workers: Few,
   core_count: Few,
 ) {
-  start = Replica.new(seed)
-  var plain = copy start
+  var plain = Replica.new(seed)
   for generations in 1..=2 {
-    copies = breed(start, generations, u32(trials), Int(workers), Int(core_count), _ => {})
+    recipe = Recipe { seed, generations: u32(generations), trials: u32(trials) }
+    copies = breed(recipe, Int(workers), Int(core_count), _ => {})
     plain = plain_generation(plain, trials)
     expect copies.size == min(workers, trials)
     expect_plain_copies(copies, plain)
@@ -37,21 +37,23 @@ test "shares of every size keep up with the plain version" {
   set_time_limit(120s)
   (trials, workers, core_count) = each((33, 2, 2), (70, 7, 1), (200, 5, 2), (300, 1, 1))
   start = Replica.new(7)
-  copies = breed(start, 2, u32(trials), workers, core_count, _ => {})
+  copies =
+    breed(Recipe { seed: 7, generations: 2, trials: u32(trials) }, workers, core_count, _ => {})
   expect copies.size == workers
   expect_plain_copies(copies, plain_generation(plain_generation(start, trials), trials))
 }
 
 test "the champion flies its score again, and no trial went farther" (seed: u64, trials: Few) {
-  var replica = Replica.new(seed), reports = List<Report>()
+  recipe = Recipe { seed, generations: 2, trials: u32(trials) }
+  var crew = Crew.new(recipe, 1), reports = List<Report>()
   for _ in 0..2 {
     var flown = List<Report>.filled(trials, 0)
-    Crew { workers: [copy replica] }.fly(0, edit flown)
+    crew.fly(0, edit flown)
     reports.append(flown)
-    replica = breed(replica, 1, u32(trials), 3, 3, _ => {})[0]
+    crew.learn(edit flown)
   }
 
-  champion = replica.champion
+  champion = breed(recipe, 3, 3, _ => {})[0].champion
   expect flight.fly(Plane.thrown(champion.design)).score == champion.score
   expect not reports.any(report => ranking.beats(ranking.score_of(report), champion.score))
 }
@@ -60,14 +62,14 @@ test "the order in which the threads run changes nothing" {
   start = Replica.new(3)
   plain = plain_generation(plain_generation(plain_generation(start, 4), 4), 4)
   simulate(only: [], () => {
-    copies = breed(start, 3, 4, 4, 3, _ => {})
+    copies = breed(Recipe { seed: 3, generations: 3, trials: 4 }, 4, 3, _ => {})
     expect copies.size == 4
     expect_plain_copies(copies, plain)
   })
 }
 
 test "there are never more workers than trials" {
-  expect breed(Replica.new(1), 1, 5, Int.max_value(), 4, _ => {}).size == 5
+  expect breed(Recipe { seed: 1, generations: 1, trials: 5 }, Int.max_value(), 4, _ => {}).size == 5
 }
 
 expect next_patience(most_patience, 1us) == most_patience
