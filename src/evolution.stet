@@ -86,6 +86,11 @@ pub simd fn Replica.trial_designs(self, first: Size) -> Designs {
 
 // Returns the search after the coming generation, given all of its reports in any order.
 pub fn Replica.learned(self, reports: [Report]) -> Replica {
+  require @generation < u32.max_value()
+  claim never panics
+  claim terminates
+  claim result.generation == @generation + 1
+
   // The title is never lost to a worse plane, and no flight is overlooked.
   claim not ranking.beats(@champion.score, result.champion.score)
   claim every report in reports { not ranking.beats(score_of(report), result.champion.score) }
@@ -93,6 +98,7 @@ pub fn Replica.learned(self, reports: [Report]) -> Replica {
   // A new champion is the very design that earned its score.
   claim identical(result.champion, @champion) or any report in reports {
     result.champion.score == score_of(report)
+      and result.champion.generation == result.generation
       and identical(result.champion.design, @trial_design(trial_of(report)))
   }
 
@@ -105,7 +111,7 @@ pub proof fn learning_ignores_arrival_order(
   another: [Report],
 ) {
   require is_permutation(one_order, another)
-  require replica.learned(one_order) returns _, replica.learned(another) returns _
+  require replica.generation < u32.max_value()
 
   claim identical(replica.learned(one_order), replica.learned(another))
 

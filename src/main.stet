@@ -10,7 +10,7 @@ import system
 import ./display
 import ./flight { Plane }
 import ./pedigree { Generations, Pedigree, Recipe }
-import ./team { Trials, Workers, bred_alone, is_earned }
+import ./team { Trials, Workers, bred_alone, is_earned, is_unbeaten }
 
 // Evolves paper aeroplanes in simulated flight.
 type Command =
@@ -34,6 +34,18 @@ Breed is cli.Cli {
 }
 
 fn breed(seed: u64, options: Breed) -> u8 {
+  // What's shown and saved is the champion of this seed and these settings.
+  spec due = bred_alone(seed, options.trials, options.generations).champion
+  claim before display.portrait(champion, flown) {
+    identical(champion, due) and flown.score == due.score
+  }
+
+  claim before Pedigree.to_json(pedigree) {
+    identical(pedigree.champion, due)
+      and pedigree.recipe
+        == Recipe { seed, generations: options.generations, trials: options.trials }
+  }
+
   recipe = Recipe { seed, generations: options.generations, trials: options.trials }
   pedigree = evolve(recipe, options.workers else cores.count())
   flown = flight.fly(Plane.thrown(pedigree.champion.design))
@@ -55,7 +67,9 @@ fn evolve(recipe: Recipe, workers: Workers) -> Pedigree {
     result.champion,
     bred_alone(recipe.seed, recipe.trials, recipe.generations).champion,
   )
-  tested claim is_earned(result.champion)
+  claim result.recipe == recipe and result.champion.generation <= recipe.generations
+  claim is_earned(result.champion)
+  claim is_unbeaten(result.champion, recipe.seed, recipe.trials, recipe.generations)
 
   start = Clock.monotonic()
   Console.print("{display.heading(recipe)}\n")
@@ -73,10 +87,14 @@ fn evolve(recipe: Recipe, workers: Workers) -> Pedigree {
 
   seconds = (Clock.monotonic() - start).float_seconds()
   io.print_error("Bred by {copies.size.with_noun("worker", "workers")} in {seconds.to_fixed(2)} s")
+  proof team.the_champion_is_deserved(recipe.seed, recipe.trials, recipe.generations)
   Pedigree { recipe, champion: copies[0].champion }
 }
 
 fn fly(file: cli.File) -> u8 {
+  // A champion that can be read is accepted just when it flies its recorded score.
+  claim (result == 0) == any Pedigree.from_json(_) returned saved { is_earned(saved.champion) }
+
   text = io.read(file.path()) catch e { return report_error(2, "{e}") }
   pedigree = Pedigree.from_json(text) catch e {
     return report_error(2, "{file.text()} isn't a saved champion: {e}")

@@ -8,10 +8,10 @@ import cores
 import ./board { Board, Notices, Posting, Share, are_due }
 import ./design { lanes }
 import ./evolution { Champion, Replica }
-import ./flight { Plane }
+import ./flight { Plane, Score }
 import ./formation { Formation }
 import ./pedigree { Recipe }
-import ./ranking { Report, report_of }
+import ./ranking { Report, is_report_of, report_of }
 import ./squadron { Hangar }
 
 // The number of flights in each generation.
@@ -26,6 +26,7 @@ const long_wait = 2ms
 
 // The workers on one thread, after this many generations.
 type Crew { recipe: Recipe, generation: Size, workers: List<Replica> } where workers.size >= 1
+  claim @generation <= @recipe.generations
   // Each copy is, to the last bit, the one that a single copy would be. So all of them agree, on
   // this thread and on every other.
   claim every replica in @workers {
@@ -45,8 +46,54 @@ pub spec fn is_earned(champion: Champion) -> Bool {
   champion.score == Plane.thrown(champion.design).at_rest().score()
 }
 
+// Neither the ancestor nor any trial of these generations landed farther away, and if any of them
+// landed then so did the champion.
+pub spec fn is_unbeaten(champion: Champion, seed: u64, trials: Trials, generations: u32) -> Bool {
+  reaches(champion.score, Replica.new(seed).champion.score) and every finished in 0..generations {
+    every trial in 0..trials {
+      reaches(champion.score, score_alone(bred_alone(seed, trials, finished), trial))
+    }
+  }
+}
+
+spec fn reaches(ours: Score, theirs: Score) -> Bool {
+  if theirs is :landed(distance) { ours is :landed(farthest) and farthest >= distance }
+}
+
+pub proof fn the_champion_is_deserved(seed: u64, trials: Trials, generations: u32) {
+  spec bred = bred_alone(seed, trials, generations)
+
+  decreases generations
+
+  claim bred.champion.generation <= generations
+  claim is_earned(bred.champion)
+  claim is_unbeaten(bred.champion, seed, trials, generations)
+
+  if generations > 0 {
+    the_champion_is_deserved(seed, trials, generations - 1)
+    a_generation_is_judged_fairly(bred_alone(seed, trials, generations - 1), trials)
+  }
+}
+
+proof fn a_generation_is_judged_fairly(before: Replica, trials: Trials) {
+  spec reports = reports_alone(before, trials)
+  spec champion = before.learned(reports).champion
+
+  require before.generation < u32.max_value(), is_earned(before.champion)
+
+  claim is_earned(champion) and reaches(champion.score, before.champion.score)
+  claim every trial in 0..trials { reaches(champion.score, score_alone(before, trial)) }
+
+  prove every trial in 0..trials {
+    is_report_of(reports[trial], trial, score_alone(before, trial))
+  }
+}
+
 // This is the search with no workers and no vectors: one copy, which flies every trial in turn.
 pub spec fn bred_alone(seed: u64, trials: Trials, generations: Int) -> Replica {
+  require generations <= u32.max_value()
+  claim result.generation == max(generations, 0)
+
   if generations <= 0 { return Replica.new(seed) }
   before = bred_alone(seed, trials, generations - 1)
   before.learned(reports_alone(before, trials))
@@ -57,14 +104,18 @@ pub spec fn reports_alone(replica: Replica, trials: Trials) -> [Report] {
 }
 
 pub spec fn report_alone(replica: Replica, trial: Size) -> Report {
-  report_of(u32(trial), Plane.thrown(replica.trial_design(trial)).at_rest().score())
+  report_of(u32(trial), score_alone(replica, trial))
+}
+
+spec fn score_alone(replica: Replica, trial: Size) -> Score {
+  Plane.thrown(replica.trial_design(trial)).at_rest().score()
 }
 
 // The first generation is number 1.
 pub spec fn report_due(recipe: Recipe, generation: Int, trial: Int) -> Report {
   opaque
 
-  if not (0 <= trial < recipe.trials) { return 0 }
+  if not (1 <= generation <= recipe.generations and 0 <= trial < recipe.trials) { return 0 }
   report_alone(bred_alone(recipe.seed, recipe.trials, generation - 1), trial)
 }
 
@@ -180,13 +231,14 @@ Crew is Hangar {
 
 // Fills in the reports of the trials from `start` on.
 fn Crew.fly(self, start: Size, edit reports: [Report]) {
-  require start + reports.size <= @recipe.trials
+  require @generation < @recipe.generations, start + reports.size <= @recipe.trials
   claim are_due(reports, @recipe, @generation + 1, start)
 
   squadron.fly_all(self, start, edit reports)
 }
 
 fn Crew.learn(edit self, edit reports: [Report]) {
+  require @generation < @recipe.generations
   proved require reports.size == @recipe.trials and are_due(reports, @recipe, @generation + 1, 0)
 
   spec before = @workers[0]
