@@ -58,3 +58,15 @@ test "however long the threads take, each has a share, and each trial is flown o
     expect sizes(board).all(size => size >= 1)
   }
 }
+
+test "the order in which threads post doesn't move a report" {
+  var board = new_board(50, 3)
+  for thread in each([0, 2, 1], [1, 0, 2], [1, 2, 0], [2, 0, 1], [2, 1, 0]) {
+    expect not board.has_finished(1)
+    board.post_share(thread, 1, board.share(thread), Clock.monotonic())
+  }
+
+  var reports = List<Report>.filled(50, 0)
+  board.read_reports(board.recipe, 1, edit reports)
+  expect reports.map(report => Int(trial_of(report))) == List.filled_by(50, i => i)
+}

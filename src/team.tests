@@ -1,3 +1,5 @@
+import tasks
+
 type Few = u8 where 1 <= it <= 12
 
 // The plain version has one copy of the design, and flies one plane at a time.
@@ -65,6 +67,31 @@ test "the order in which the threads run changes nothing" {
     copies = breed(Recipe { seed: 3, generations: 3, trials: 4 }, 4, 3, _ => {})
     expect copies.size == 4
     expect_plain_copies(copies, plain)
+  })
+}
+
+// Nothing is flown here, so a run is short and many orders can be tried. A made-up report says
+// which generation it's from, and the threads take different times, so their shares keep changing.
+test "in any order, each thread gets all of each generation's reports" {
+  (trials, threads) = each((3, 3), (70, 2), (100, 4))
+  recipe = Recipe { seed: 1, generations: 3, trials: u32(trials) }
+  simulate(only: [], () => {
+    with Notices = Board.new(recipe, threads, Clock.monotonic()) {
+      cores.each(threads, thread => {
+        var reports = List<Report>.filled(trials, 0), patience = 0s
+        for generation in 1..=3 {
+          (share, started) = (Notices.share(thread), Clock.monotonic())
+          for i in 0..share.size {
+            reports[i] = report_of(u32(share.start + i), :landed(generation))
+          }
+
+          _ = tasks.sleep(1ms * ((thread + generation) % 3 / 2))
+          exchange(recipe, generation, thread, share, started, edit reports, edit patience)
+          expect reports
+            == List.filled_by(trials, trial => report_of(u32(trial), :landed(generation)))
+        }
+      })
+    }
   })
 }
 
