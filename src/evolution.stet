@@ -142,17 +142,36 @@ pub fn Replica.learned_from_ranking(self, ranked: [Report]) -> Replica {
 // The weights fall evenly with rank, and total 1. A sum of floats depends on its order, so this has
 // to go by rank, and can't be shared out among the workers.
 fn Replica.weighted_sums(self, ranked: [Report]) -> (Values, Values) {
+  claim every i in 0..feature_count {
+    identical((result.0[i], result.1[i]), @plain_sums(ranked, ranked.size.ceil_div(4), i))
+  }
+
   parents = ranked.size.ceil_div(4)
   var shift = [0.0; feature_count], widening = [0.0; feature_count]
   for first in 0..parents by lanes {
+    invariant every i in 0..feature_count {
+      identical((shift[i], widening[i]), @plain_sums(ranked, min(first, parents), i))
+    }
+
     batch = ranked[first..min(first + lanes, parents)]
     var trials: [Size; lanes] = [0; lanes]
     for lane, report in batch { trials[lane] = trial_of(report) }
     changes = perturbations(@seed, @generation + 1, trials)
     for lane, report in batch {
-      if score_of(report) is :blew_up { break }  // So did the rest, and they have nothing to teach.
+      invariant every i in 0..feature_count {
+        identical((shift[i], widening[i]), @plain_sums(ranked, first + lane, i))
+      }
+
+      if score_of(report) is :blew_up { continue }  // It has nothing to teach.
       weight = 2.0 * F64(parents - (first + lane)) / (F64(parents) * F64(parents + 1))
       for i in 0..feature_count {
+        invariant every k in 0..feature_count {
+          identical(
+            (shift[k], widening[k]),
+            @plain_sums(ranked, first + lane + if k < i { 1 } else { 0 }, k),
+          )
+        }
+
         change = changes[i][lane]
         shift[i] += weight * change
         widening[i] += weight * (change * change - 1.0)
@@ -161,6 +180,19 @@ fn Replica.weighted_sums(self, ranked: [Report]) -> (Values, Values) {
   }
 
   (shift, widening)
+}
+
+// These are feature `i`'s sums over the first few places, making one perturbation at a time.
+spec fn Replica.plain_sums(self, ranked: [Report], places: Int, i: Int) -> (F64, F64) {
+  require places <= ranked.size <= 1 << 48, 0 <= i < feature_count
+
+  if places <= 0 { return (0.0, 0.0) }
+  (shift, widening) = @plain_sums(ranked, places - 1, i)
+  (report, parents) = (ranked[places - 1], ranked.size.ceil_div(4))
+  if score_of(report) is :blew_up { return (shift, widening) }
+  weight = 2.0 * F64(parents - (places - 1)) / (F64(parents) * F64(parents + 1))
+  change = draw(first_state(@seed, @generation + 1, trial_of(report)), i)
+  (shift + weight * change, widening + weight * (change * change - 1.0))
 }
 
 // A champion keeps its title in a tie.
