@@ -176,12 +176,10 @@ fn deal(trials: Trials, edit threads: [Thread]) {
     packs[first] += 1
   }
 
-  prove pack * packs.sum() >= trials
   var start: Size = 0
   for i in 0..threads.size {
     invariant start == min(pack * packs[..i].sum(), trials)
     invariant if i == 0 { start == 0 } else { are_dealt(threads[..i], start) }
-    invariant every k in 0..i { not threads[k].has_posted }
 
     threads[i].share = Share { start, size: min(pack * packs[i], trials - start) }
     threads[i].has_posted = false

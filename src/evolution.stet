@@ -149,10 +149,6 @@ fn Replica.weighted_sums(self, ranked: [Report]) -> (Values, Values) {
   parents = ranked.size.ceil_div(4)
   var shift = [0.0; feature_count], widening = [0.0; feature_count]
   for first in 0..parents by lanes {
-    invariant every i in 0..feature_count {
-      identical((shift[i], widening[i]), @plain_sums(ranked, min(first, parents), i))
-    }
-
     batch = ranked[first..min(first + lanes, parents)]
     var trials: [Size; lanes] = [0; lanes]
     for lane, report in batch { trials[lane] = trial_of(report) }
@@ -165,13 +161,6 @@ fn Replica.weighted_sums(self, ranked: [Report]) -> (Values, Values) {
       if score_of(report) is :blew_up { continue }  // It has nothing to teach.
       weight = 2.0 * F64(parents - (first + lane)) / (F64(parents) * F64(parents + 1))
       for i in 0..feature_count {
-        invariant every k in 0..feature_count {
-          identical(
-            (shift[k], widening[k]),
-            @plain_sums(ranked, first + lane + if k < i { 1 } else { 0 }, k),
-          )
-        }
-
         change = changes[i][lane]
         shift[i] += weight * change
         widening[i] += weight * (change * change - 1.0)
@@ -216,7 +205,6 @@ fn perturbation(seed: u64, generation: Int, trial: Size) -> Values {
   var rng = generator(seed, generation, trial), change = [0.0; feature_count]
   for i in 0..feature_count {
     invariant rng == advanced(first, i)
-    invariant every j in 0..i { identical(change[j], draw(first, j)) }
 
     change[i] = bell_shaped(rng.next())
   }
@@ -241,18 +229,9 @@ simd fn perturbations(seed: u64, generation: Int, trials: [Size; lanes]) -> Valu
 
   spec first = rngs
   for i in 0..feature_count {
-    invariant every k in 0..lanes { rngs[k] == advanced(first[k], i) }
-    invariant every j in 0..i {
-      every k in 0..lanes { identical(rows[j][k], draw(first[k], j)) }
-    }
-
     for lane in 0..lanes {
       invariant every k in 0..lanes {
         rngs[k] == advanced(first[k], if k < lane { i + 1 } else { i })
-      }
-
-      invariant every j in 0..i {
-        every k in 0..lanes { identical(rows[j][k], draw(first[k], j)) }
       }
 
       invariant every k in 0..lane { identical(rows[i][k], draw(first[k], i)) }

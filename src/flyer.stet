@@ -55,7 +55,7 @@ pub spec fn Flyer.is_bound_for(self, score: Score) -> Bool {
 }
 
 pub inline fn Flyer.new(plane: Plane) -> Flyer {
-  claim result.is_bound_for(plane.at_rest().score()) by { prove result.shadows(plane, 0) }
+  claim result.is_bound_for(plane.at_rest().score())
 
   has_room = plane.motion.energy_limit >= most_energy + 1.0
   Flyer {

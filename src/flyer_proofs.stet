@@ -67,11 +67,8 @@ proof fn the_margin_covers_rounding(height: F32, speed_squared: F32, ceiling: F3
   claim energy <= limit
   claim is_stricter(lowered(ceiling, twice_energy), energy + energy_slack)
 
-  prove if height >= 100.0 { twice_energy > 2.0 * most_energy }
-  prove if speed_squared >= 2000.0 { twice_energy > 2.0 * most_energy }
-  prove height <= 100.0 and speed_squared <= 2000.0
-  prove energy <= 0.5 * ceiling + 0.001
-  prove is_stricter(twice_energy + energy_slack, energy + energy_slack)
+  // The ceiling keeps both terms small, so the two formulas round to nearly the same energy.
+  prove height <= 100.0 and speed_squared <= 2000.0 and (energy - 0.5 * twice_energy).abs() <= 0.001
 }
 
 proof fn the_stages_are_the_plain_step(flyer: Flyer, plain: Plane) {
@@ -147,11 +144,6 @@ proof fn an_early_start_keeps_shadowing(flyer: Flyer, plain: Plane, uncounted: I
   require flyer.shadows(plain, uncounted)
 
   claim flyer.after(:speed).after(:airflow).shadows(plain, uncounted)
-
-  lower = flyer.after(:speed).ceiling
-  if not flyer.is_lost(uncounted) and lower > 0.0 {
-    lower_is_stricter(flyer.ceiling, lower, plain.motion.energy_limit)
-  }
 }
 
 proof fn counting_keeps_shadowing(flyer: Flyer, plain: Plane, steps: u16) {

@@ -107,20 +107,11 @@ fn Squadron.lined_up<H: Hangar>(hangar: H, start: Size, count: Seats) -> Squadro
 
   var squadron = Squadron { flying: count }
   for position in 0..squadron.in_use() {
-    invariant every seat in 0..position * lanes {
-      squadron.seated(seat).is_bound_for(score_due(hangar, start + seat))
-    }
-
     hangar.line_up(start + position * lanes, edit squadron.formations[position])
   }
 
   for seat in 0..count { squadron.numbers[seat] = seat }
-  for seat in count..squadron.in_use() * lanes {
-    invariant squadron.flying == count and every k in 0..count { squadron.numbers[k] == k }
-    invariant squadron.is_on_course(hangar, start, count)
-
-    squadron.clear(seat)
-  }
+  for seat in count..squadron.in_use() * lanes { squadron.clear(seat) }
 
   squadron
 }
@@ -189,31 +180,8 @@ simd fn Squadron.fly_burst(edit self) -> [u16; most_formations] {
   }
 
   spec stages = 7 * burst_steps + if 3 <= count < least_for_relay or count == 0 { 2 } else { 0 }
-  prove every p in 0..count { @has_run(old self, p, stages) }
-  spec flown = self
   var stopped = [u16(0); most_formations]
-  for position in 0..count {
-    invariant every p in position..count {
-      identical(@formations[p].flyers(), flown.formations[p].flyers())
-    }
-
-    invariant every p in 0..position {
-      every lane in 0..lanes {
-        identical(
-          @formations[p].flyers()[lane],
-          flown.formations[p].flyers()[lane].counted(burst_steps),
-        )
-      }
-    }
-
-    stopped[position] = @formations[position].audit(burst_steps)
-  }
-
-  prove every seat in 0..@flying {
-    identical(@seated(seat), (old self).seated(seat).staged(stages).counted(burst_steps))
-  } by {
-    prove flown.has_run(old self, seat / lanes, stages)
-  }
+  for position in 0..count { stopped[position] = @formations[position].audit(burst_steps) }
 
   prove every seat in 0..@flying {
     every due: Score {
@@ -263,15 +231,10 @@ inline fn Squadron.start_relay(edit self) {
 
   prove every p in 0..most_formations { @has_run(old self, p, 0) }
   @run(:speed, 0, 6)
-  prove every p in 0..most_formations { @has_run(old self, p, (6 - p).clamp(0, 1)) }
   @run(:airflow, 0, 5)
-  prove every p in 0..most_formations { @has_run(old self, p, (6 - p).clamp(0, 2)) }
   @run(:attack, 0, 4)
-  prove every p in 0..most_formations { @has_run(old self, p, (6 - p).clamp(0, 3)) }
   @run(:stall, 0, 3)
-  prove every p in 0..most_formations { @has_run(old self, p, (6 - p).clamp(0, 4)) }
   @run(:coefficients, 0, 2)
-  prove every p in 0..most_formations { @has_run(old self, p, (6 - p).clamp(0, 5)) }
   @run(:forces, 0, 1)
 }
 

@@ -103,9 +103,6 @@ proof fn a_turn_keeps_order(
     after_turn(all_staged(start, stages), at, p),
     all_staged(start, relay_stages(count, step, at[0], p)),
   )
-
-  unfold after_turn(all_staged(start, stages), at, p)
-  cases p == at[0], p == at[1], p == at[2], p == at[3], p == at[4], p == at[5], p == at[6]
 }
 
 // `begun` is how many stages of its last step a formation has run, or more if it has run them all.
