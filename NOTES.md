@@ -23,7 +23,8 @@
   its title in a tie.
 - A plane that lands behind the thrower has a negative distance, which still beats blowing up.
 - A flight has blown up if it gains more energy than would lift it a millimetre, stops being a
-  number, or is still up after two minutes. The search learns nothing from it.
+  number, is still up after two minutes, or lands an impossible 2,147 km away or more. The search
+  learns nothing from it.
 - There are never more workers than trials. If there are more workers than cores, they take turns
   on the cores' threads, and each still has its own copy.
 - Standard output never depends on the workers or the clock. Their number and the time taken go to

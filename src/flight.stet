@@ -1,8 +1,8 @@
 // One throw in still air, seen from the side. The plane is a rigid body that moves and pitches.
 //
 // A step uses only +, -, *, / and sqrt, so it gives the same bits on every processor, and in a
-// vector lane. Even reordering a sum here changes every seed's champion. The formation module
-// has a faster copy of the step, which is tested against this one.
+// vector lane. Even reordering a sum here changes every seed's champion. The flyer module has a
+// faster copy of the step, which is proved to match this one.
 import ./airframe { Airframe, Throw }
 import ./design { Design }
 
