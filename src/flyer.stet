@@ -8,7 +8,8 @@
 // a flight that fails it is left to the flight module to judge.
 part flyer_proofs
 
-import ./flight { Plane, Score, energy_slack, gravity, max_steps, step_seconds }
+import ./airframe { Airframe }
+import ./flight { Motion, Plane, Score, energy_slack, gravity, max_steps, step_seconds }
 
 const seconds: F32 = step_seconds
 
@@ -97,19 +98,21 @@ pub inline fn Flyer.score(self) -> Score? {
 // Running these in order takes a plane that's aloft one step further.
 pub type Stage = speed | airflow | attack | stall | coefficients | forces | nose
 
-pub inline fn Flyer.after(self, stage: Stage) -> Flyer {
-  var next = copy self
+// Each stage's function returns just the values that it changes, and this says where they go.
+pub spec fn Flyer.after(self, stage: Stage) -> Flyer {
+  var now = @plane.motion, work = @work, ceiling = @ceiling
   match stage {
-    :speed => next.find_speed()
-    :airflow => next.find_airflow()
-    :attack => next.find_attack()
-    :stall => next.work.attached = 1.0 / next.work.attached
-    :coefficients => next.find_coefficients()
-    :forces => next.apply_forces()
-    :nose => next.turn_nose()
+    :speed => (work.speed, ceiling) = find_speed(now, ceiling)
+    :airflow => (work.per_speed, work.elevators) = find_airflow(@plane.frame, work)
+    :attack => (work.sine, work.cosine, work.attached) = find_attack(@plane.frame, now, work)
+    :stall => work.attached = 1.0 / work.attached
+    :coefficients => (work.lift, work.drag, work.moment) = find_coefficients(@plane.frame, work)
+    :forces => (now.pitch_rate, now.x, now.height, now.forward, now.up) =
+      apply_forces(@plane.frame, now, work)
+    :nose => (now.nose_x, now.nose_y) = turn_nose(now)
   }
 
-  next
+  Flyer { plane: Plane { frame: @plane.frame, motion: now }, ceiling, work }
 }
 
 // Returns the flyer after this many stages, taken in order from the start of a step.
@@ -119,11 +122,10 @@ pub spec fn Flyer.staged(self, stages: Int) -> Flyer {
   if stages <= 0 { self } else { @staged(stages - 1).after(Stage.all[(stages - 1) % 7]) }
 }
 
-inline fn Flyer.find_speed(edit self) {
-  now = @plane.motion
+// Returns the speed, and the new ceiling.
+pub inline fn find_speed(now: Motion<F32, u32>, ceiling: F32) -> (F32, F32) {
   speed_squared = now.forward * now.forward + now.up * now.up
-  @work.speed = speed_squared.sqrt()
-  @ceiling = lowered(@ceiling, now.height.mul_add(2.0 * gravity, speed_squared))
+  (speed_squared.sqrt(), lowered(ceiling, now.height.mul_add(2.0 * gravity, speed_squared)))
 }
 
 inline fn lowered(ceiling: F32, twice_energy: F32) -> F32 {
@@ -132,61 +134,65 @@ inline fn lowered(ceiling: F32, twice_energy: F32) -> F32 {
   if twice_energy <= ceiling { lower } else { 0.0 }
 }
 
-inline fn Flyer.find_airflow(edit self) {
-  (frame, speed) = (@plane.frame, @work.speed)
-  @work.per_speed = 1.0 / speed
-  @work.elevators = frame.elevator_moment / (1.0 + frame.elevator_flex * speed * speed)
+pub inline fn find_airflow(frame: Airframe<F32>, work: Workings<F32>) -> (F32, F32) {
+  per_speed = 1.0 / work.speed
+  elevators = frame.elevator_moment / (1.0 + frame.elevator_flex * work.speed * work.speed)
+  (per_speed, elevators)
 }
 
-inline fn Flyer.find_attack(edit self) {
-  (frame, now) = (@plane.frame, @plane.motion)
-  sine = (now.forward * now.nose_y - now.up * now.nose_x) * @work.per_speed
+pub inline fn find_attack(
+  frame: Airframe<F32>,
+  now: Motion<F32, u32>,
+  work: Workings<F32>,
+) -> (F32, F32, F32) {
+  sine = (now.forward * now.nose_y - now.up * now.nose_x) * work.per_speed
   steepness = (sine * frame.stall) * (sine * frame.stall)
-  @work.sine = sine
-  @work.cosine = (now.forward * now.nose_x + now.up * now.nose_y) * @work.per_speed
-  @work.attached = 1.0 + steepness * steepness
+  cosine = (now.forward * now.nose_x + now.up * now.nose_y) * work.per_speed
+  (sine, cosine, 1.0 + steepness * steepness)
 }
 
-inline fn Flyer.find_coefficients(edit self) {
-  (frame, sine, attached) = (@plane.frame, @work.sine, @work.attached)
+pub inline fn find_coefficients(frame: Airframe<F32>, work: Workings<F32>) -> (F32, F32, F32) {
+  (sine, attached) = (work.sine, work.attached)
   stalled = 1.0 - attached
   normal = sine * (attached * frame.lift_slope + stalled * 1.2)
-  lift = normal * @work.cosine
+  lift = normal * work.cosine
   excess = lift - frame.ideal_lift
-  @work.lift = lift
-  @work.drag =
-    frame.base_drag + attached * frame.induced_drag * excess * excess + stalled * normal * sine
-  @work.moment = @work.elevators - frame.droop_moment - normal * (frame.stability + stalled * 0.15)
+  drag = frame.base_drag + attached * frame.induced_drag * excess * excess + stalled * normal * sine
+  moment = work.elevators - frame.droop_moment - normal * (frame.stability + stalled * 0.15)
+  (lift, drag, moment)
 }
 
 // A plane that's down keeps its position and velocity. Its nose may go on turning, since that has
 // no part in its score.
-inline fn Flyer.apply_forces(edit self) {
-  (frame, now, speed) = (@plane.frame, @plane.motion, @work.speed)
-  push = frame.force_scale * speed * seconds
-  turn = push * @work.lift
-  kept = 1.0 - push * @work.drag - 0.5 * turn * turn
-  twist = frame.moment_scale * speed * seconds
-  @plane.motion.pitch_rate =
-    now.pitch_rate + twist * (@work.moment * speed - frame.damping * now.pitch_rate)
+pub inline fn apply_forces(
+  frame: Airframe<F32>,
+  now: Motion<F32, u32>,
+  work: Workings<F32>,
+) -> (F32, F32, F32, F32, F32) {
+  push = frame.force_scale * work.speed * seconds
+  turn = push * work.lift
+  kept = 1.0 - push * work.drag - 0.5 * turn * turn
+  twist = frame.moment_scale * work.speed * seconds
+  pitch_rate = now.pitch_rate + twist * (work.moment * work.speed - frame.damping * now.pitch_rate)
 
   is_aloft = now.height > 0.0
   forward = if is_aloft { now.forward * kept - now.up * turn } else { now.forward }
   up = now.up * kept + now.forward * turn
   height = now.height + (up - 0.5 * gravity * seconds) * seconds
-  @plane.motion.x = if is_aloft { now.x + forward * seconds } else { now.x }
-  @plane.motion.height = if is_aloft { height } else { now.height }
-  @plane.motion.forward = forward
-  @plane.motion.up = if is_aloft { up - gravity * seconds } else { now.up }
+  (
+    pitch_rate,
+    if is_aloft { now.x + forward * seconds } else { now.x },
+    if is_aloft { height } else { now.height },
+    forward,
+    if is_aloft { up - gravity * seconds } else { now.up },
+  )
 }
 
-inline fn Flyer.turn_nose(edit self) {
-  now = @plane.motion
+pub inline fn turn_nose(now: Motion<F32, u32>) -> (F32, F32) {
   nose_x = now.nose_x - now.nose_y * (now.pitch_rate * seconds)
   nose_y = now.nose_y + now.nose_x * (now.pitch_rate * seconds)
   shrink = 1.5 - 0.5 * (nose_x * nose_x + nose_y * nose_y)
-  @plane.motion.nose_x = nose_x * shrink
-  @plane.motion.nose_y = nose_y * shrink
+  (nose_x * shrink, nose_y * shrink)
 }
 
 // A burst doesn't change the score that's due. It may end with the first two stages of another

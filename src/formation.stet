@@ -47,44 +47,29 @@ pub inline fn Formation.run(edit self, stage: Stage) {
   }
 }
 
-// Stores only what the stage changes, as storing the whole flyer is a fifth slower.
+// Editing a whole Flyer here would make a development build several times slower.
 inline fn Formation.run_lane(edit self, lane: Lane, stage: Stage) {
   claim identical(@flyers()[lane], (old self).flyers()[lane].after(stage))
   claim every k in 0..lanes { k == lane or identical(@flyers()[k], (old self).flyers()[k]) }
 
-  next = @flyer(lane).after(stage)
-  (motion, work) = (next.plane.motion, next.work)
+  frame = @frame(lane)
+  now = @motion(lane)
+  work = @workings(lane)
   match stage {
-    :speed => {
-      @work.speed[lane] = work.speed
-      @ceilings[lane] = next.ceiling
-    }
-    :airflow => {
-      @work.per_speed[lane] = work.per_speed
-      @work.elevators[lane] = work.elevators
-    }
-    :attack => {
-      @work.sine[lane] = work.sine
-      @work.cosine[lane] = work.cosine
-      @work.attached[lane] = work.attached
-    }
-    :stall => @work.attached[lane] = work.attached
-    :coefficients => {
-      @work.lift[lane] = work.lift
-      @work.drag[lane] = work.drag
-      @work.moment[lane] = work.moment
-    }
+    :speed => (@work.speed[lane], @ceilings[lane]) = flyer.find_speed(now, @ceilings[lane])
+    :airflow => (@work.per_speed[lane], @work.elevators[lane]) = flyer.find_airflow(frame, work)
+    :attack => (@work.sine[lane], @work.cosine[lane], @work.attached[lane]) =
+      flyer.find_attack(frame, now, work)
+    :stall => @work.attached[lane] = 1.0 / work.attached
+    :coefficients => (@work.lift[lane], @work.drag[lane], @work.moment[lane]) =
+      flyer.find_coefficients(frame, work)
     :forces => {
-      @motions.pitch_rate[lane] = motion.pitch_rate
-      @motions.x[lane] = motion.x
-      @motions.height[lane] = motion.height
-      @motions.forward[lane] = motion.forward
-      @motions.up[lane] = motion.up
+      (pitch_rate, x, height, forward, up) = flyer.apply_forces(frame, now, work)
+      @motions.pitch_rate[lane] = pitch_rate
+      (@motions.x[lane], @motions.height[lane]) = (x, height)
+      (@motions.forward[lane], @motions.up[lane]) = (forward, up)
     }
-    :nose => {
-      @motions.nose_x[lane] = motion.nose_x
-      @motions.nose_y[lane] = motion.nose_y
-    }
+    :nose => (@motions.nose_x[lane], @motions.nose_y[lane]) = flyer.turn_nose(now)
   }
 }
 
