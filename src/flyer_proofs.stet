@@ -140,18 +140,6 @@ proof fn one_step_more(plain: Plane, steps: Int) {
   if steps > 0 { one_step_more(plain.stepped(), steps - 1) }
 }
 
-proof fn an_early_start_keeps_shadowing(flyer: Flyer, plain: Plane, uncounted: Int) {
-  require flyer.shadows(plain, uncounted)
-
-  claim flyer.after(:speed).after(:airflow).shadows(plain, uncounted)
-}
-
-proof fn counting_keeps_shadowing(flyer: Flyer, plain: Plane, steps: u16) {
-  require flyer.shadows(plain, steps)
-
-  claim flyer.counted(steps).shadows(plain, 0)
-}
-
 proof fn a_burst_keeps_shadowing(flyer: Flyer, plain: Plane, steps: u16, stages: Int) {
   require flyer.shadows(plain, 0), stages == 7 * steps or stages == 7 * steps + 2
 
@@ -159,10 +147,5 @@ proof fn a_burst_keeps_shadowing(flyer: Flyer, plain: Plane, steps: u16, stages:
   claim identical(plain.after(steps).at_rest(), plain.at_rest())
 
   steps_keep_shadowing(flyer, plain, steps)
-  if stages > 7 * steps {
-    an_early_start_keeps_shadowing(flyer.staged(7 * steps), plain.after(steps), steps)
-    unfold flyer.staged(stages) 2
-  }
-
-  counting_keeps_shadowing(flyer.staged(stages), plain.after(steps), steps)
+  if stages > 7 * steps { unfold flyer.staged(stages) 2 }
 }

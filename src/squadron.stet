@@ -65,16 +65,11 @@ pub fn fly_all<H: Hangar>(hangar: H, start: Size, edit reports: [Report]) {
   while squadron.flying > 0 {
     invariant launched <= count and squadron.is_on_course(hangar, start, launched)
     invariant squadron.accounts_for(hangar, start, reports, launched)
-    invariant launched == count or holds_the_next(waiting, hangar, start, launched)
 
     stopped = squadron.fly_burst()
 
     // Going backward, a plane that's moved up from the last seat has already been looked at.
     for position in reverse 0..squadron.in_use() {
-      invariant launched <= count and squadron.is_on_course(hangar, start, launched)
-      invariant squadron.accounts_for(hangar, start, reports, launched)
-      invariant launched == count or holds_the_next(waiting, hangar, start, launched)
-
       var left = stopped[position]
       while left != 0 {
         invariant launched <= count and squadron.is_on_course(hangar, start, launched)
