@@ -1,5 +1,7 @@
 // These tests run the real main on a simulated machine.
-import server/scenarios { CommandResult, check_all_or_nothing, read_file, run_command, write_file }
+import server/scenarios {
+  CommandResult, check_all_or_nothing, read_file, run_command, start_command, write_file,
+}
 
 fn with_tool(scene: fn()) { scenarios.run(main, autostart: false, scene) }
 
@@ -71,6 +73,17 @@ test "whatever fails during a save, the file has the old champion or the new one
   with_tool(() => {
     expect run_command("breed 1 -g 1 -t 1 --save champion").exit_code == 0
     check_all_or_nothing("breed 2 -g 1 -t 1 --save champion", reads: ["fly champion"])
+  })
+}
+
+test "the champion is saved even if the reader of the output has left" with scenarios {
+  with_tool(() => {
+    expect run_command("breed 7 -g 2 -t 5 --save expected").exit_code == 0
+    write_file("champion", "an older one")
+    run = start_command("breed 7 -g 2 -t 5 -w {each(1, 3)} --save champion")
+    run.close_output()
+    expect run.wait_for_exit(1m) == 141
+    expect read_file("champion") == read_file("expected")
   })
 }
 
