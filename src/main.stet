@@ -46,6 +46,11 @@ fn breed(seed: u64, options: Breed) -> u8 {
         == Recipe { seed, generations: options.generations, trials: options.trials }
   }
 
+  // A save that was asked for is made, or its failure is reported. No print can come before it,
+  // since that ends the program if the output's reader has left.
+  claim if options.save is not none and result != 3 { io.save_or_print returned _ }
+  claim before Console.print(_) { options.save is none or io.save_or_print called }
+
   recipe = Recipe { seed, generations: options.generations, trials: options.trials }
   pedigree = evolve(recipe, options.workers else cores.count())
   flown = flight.fly(Plane.thrown(pedigree.champion.design))
