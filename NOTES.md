@@ -30,5 +30,8 @@
 - Standard output never depends on the workers or the clock. Their number and the time taken go to
   standard error.
 - The champion is printed before it's saved, so a failed save still shows it.
+- Lost output doesn't stop a save. If the output's reader leaves, as `head` does, `breed --save`
+  finishes, saves and exits with 141, while a plain `breed` exits with 141 at its next line. Output
+  that's lost another way, as on a full disk, exits with 101. A failed save's 3 comes before either.
 - `fly` refuses a design that lacks a feature, has an unknown one or has one out of range. It checks
   the score, and not that the file's seed really breeds that design.

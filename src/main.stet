@@ -2,13 +2,15 @@
 // aeroplane fly FILE
 //
 // It exits with 1 if a saved champion doesn't fly its recorded score, with 2 for a bad command line
-// or a file that can't be read, and with 3 if the champion can't be saved.
+// or a file that can't be read, and with 3 if the champion can't be saved. Like any Stet program,
+// it exits with 141 if its output's reader has left, and with 101 if output was lost another way.
 import cli
 import cores
 import io
 import system
 import ./display
 import ./flight { Plane }
+import ./output
 import ./pedigree { Generations, Pedigree, Recipe }
 import ./team { Trials, Workers, bred_alone, is_earned, is_unbeaten }
 
@@ -52,21 +54,23 @@ fn breed(seed: u64, options: Breed) -> u8 {
   claim before Console.print(_) { options.save is none or io.save_or_print called }
 
   recipe = Recipe { seed, generations: options.generations, trials: options.trials }
-  pedigree = evolve(recipe, options.workers else cores.count())
+  is_saving = options.save is not none
+  pedigree = evolve(recipe, options.workers else cores.count(), is_saving)
   flown = flight.fly(Plane.thrown(pedigree.champion.design))
   if flown.score != pedigree.champion.score { panic("the champion didn't fly its score again") }
-  Console.print("\n{display.portrait(pedigree.champion, flown)}")
+  output.print("\n{display.portrait(pedigree.champion, flown)}", is_saving)
   if options.save is some(file) {
     io.save_or_print(file.path(), add => add(pedigree.to_json())) catch e {
       return report_error(3, "the champion wasn't saved: {e}")
     }
   }
 
-  0
+  loss = output.first_loss() else return 0
+  if loss.reason is :closed { 141 } else { report_error(101, "output was lost: {loss}") }
 }
 
 // Prints its progress as it goes.
-fn evolve(recipe: Recipe, workers: Workers) -> Pedigree {
+fn evolve(recipe: Recipe, workers: Workers, is_saving: Bool) -> Pedigree {
   // The right side doesn't mention the workers, so their number can't matter.
   claim identical(
     result.champion,
@@ -77,12 +81,12 @@ fn evolve(recipe: Recipe, workers: Workers) -> Pedigree {
   claim is_unbeaten(result.champion, recipe.seed, recipe.trials, recipe.generations)
 
   start = Clock.monotonic()
-  Console.print("{display.heading(recipe)}\n")
+  output.print("{display.heading(recipe)}\n", is_saving)
   copies = team.breed(recipe, workers, cores.count(), replica => {
     if display.is_milestone(replica.generation)
         or replica.generation == 0
         or replica.generation == recipe.generations {
-      Console.print(display.progress(replica.generation, replica.champion.score))
+      output.print(display.progress(replica.generation, replica.champion.score), is_saving)
     }
   })
 

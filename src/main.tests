@@ -11,6 +11,7 @@ test "the output is the same for any number of workers" with scenarios {
     expect alone.exit_code == 0 and alone.stdout.contains("Champion")
     for workers in [2, 3, 10, 1000] {
       expect run_command("breed 7 -g 3 -t 10 -w {workers}").stdout == alone.stdout
+      expect run_command("breed 7 -g 3 -t 10 -w {workers} -s champion").stdout == alone.stdout
     }
   })
 }
