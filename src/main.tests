@@ -56,6 +56,18 @@ test "a record that the plane can't match is exposed" with scenarios {
   })
 }
 
+test "a file with no distance is a bad file, and not a false record" with scenarios {
+  with_tool(() => {
+    expect run_command("breed 7 -g 2 -t 5 --save champion").exit_code == 0
+    saved = read_file("champion") else panic("it wasn't saved")
+    write_file("damaged", saved.replace("distance_mm", "distance_m"))
+    refusal = run_command("fly damaged")
+    expect refusal.exit_code == 2 and refusal.stdout == ""
+    expect refusal.stderr.contains("isn't a saved champion")
+      and refusal.stderr.contains("distance_mm")
+  })
+}
+
 test "a file that can't be read or saved is reported" with scenarios {
   with_tool(() => {
     expect run_command("fly x")
