@@ -51,3 +51,9 @@ test "a damaged file is refused, or holds a foldable design" (position: u16, new
   pedigree = Pedigree.from_json(text) catch _ { return }
   for feature in Feature.all { expect feature.allows(pedigree.champion.design.get(feature)) }
 }
+
+test "nothing is made up for a member that's missing" {
+  lines = saved_glider().lines().map(line => Text(line))
+  name = each(lines.filter_map(line => line.split('"').get(1).map(part => Text(part))))
+  expect Pedigree.from_json(saved_glider().replace("\"{name}\"", "\"other\"")) fails _
+}
