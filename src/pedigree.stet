@@ -41,6 +41,12 @@ BadDesign is Shown {
   }
 }
 
+pub data NoDistance {}
+
+NoDistance is Shown {
+  fn text(self) -> Text { "it has no distance_mm" }
+}
+
 pub fn Pedigree.to_json(self) -> Text {
   require @champion.generation <= @recipe.generations
 
@@ -50,13 +56,25 @@ pub fn Pedigree.to_json(self) -> Text {
   saved = Saved.of(self)
   text = json.pretty(json.encode(saved)) + "\n"
   prove json.means(text, saved)
+  if saved.distance_mm is none and not has_distance(text) { panic("a null wasn't written") }
   text
 }
 
-pub fn Pedigree.from_json(text: [u8]) -> Pedigree { json.decode<Saved>(text).pedigree() }
+pub fn Pedigree.from_json(text: [u8]) -> Pedigree {
+  saved = json.decode<Saved>(text)
+  if saved.distance_mm is none and not has_distance(text) { fail NoDistance {} }
+  saved.pedigree()
+}
+
+// Decoding can't tell a null distance from a missing one.
+fn has_distance(text: [u8]) -> Bool {
+  document = json.parse(text) catch _ { return false }
+  document.root().get("distance_mm") is not none
+}
 
 proof fn reads_back(text: Str, saved: Saved, pedigree: Pedigree) {
   require json.means(text, saved), saved.records(pedigree)
+  require saved.distance_mm is not none or has_distance(text)
 
   claim identical(Pedigree.from_json(text), pedigree)
 
