@@ -104,6 +104,10 @@ fn fly(file: cli.File) -> u8 {
   // A champion that can be read is accepted just when it flies its recorded score.
   claim (result == 0) == any Pedigree.from_json(_) returned saved { is_earned(saved.champion) }
 
+  // No file can fill the memory, even an endless one.
+  claim never uses files except [io.read]
+  claim before io.read(_, max_bytes) { 0 <= max_bytes <= 10_000_000 }
+
   text = io.read(file.path()) catch e { return report_error(2, "{e}") }
   pedigree = Pedigree.from_json(text) catch e {
     return report_error(2, "{file.text()} isn't a saved champion: {e}")
