@@ -33,6 +33,6 @@
 - Lost output doesn't stop a save. If the output's reader leaves, as `head` does, `breed --save`
   finishes, saves and exits with 141, while a plain `breed` exits with 141 at its next line. Output
   that's lost another way, as on a full disk, exits with 101. A failed save's 3 comes before either.
-- `fly` refuses a file that lacks any member, and a design that has an unknown feature or one out of
-  range. A distance of null means that the flight blew up.
+- `fly` refuses a file that's over 1 MB or lacks any member, and a design that has an unknown feature
+  or one out of range. A distance of null means that the flight blew up.
 - `fly` checks the score, and not that the file's seed really breeds that design.

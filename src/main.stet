@@ -14,6 +14,9 @@ import ./output
 import ./pedigree { Generations, Pedigree, Recipe }
 import ./team { Trials, Workers, bred_alone, is_earned, is_unbeaten }
 
+// A saved champion takes under a thousandth of this.
+const most_file_bytes = 1_000_000
+
 // Evolves paper aeroplanes in simulated flight.
 type Command =
   | breed(seed: u64, Breed)  // breed a champion, which is the same on any computer
@@ -108,7 +111,7 @@ fn fly(file: cli.File) -> u8 {
   claim never uses files except [io.read]
   claim before io.read(_, max_bytes) { 0 <= max_bytes <= 10_000_000 }
 
-  text = io.read(file.path()) catch e { return report_error(2, "{e}") }
+  text = io.read(file.path(), most_file_bytes) catch e { return report_error(2, "{e}") }
   pedigree = Pedigree.from_json(text) catch e {
     return report_error(2, "{file.text()} isn't a saved champion: {e}")
   }

@@ -68,6 +68,17 @@ test "a file with no distance is a bad file, and not a false record" with scenar
   })
 }
 
+test "a champion's file can have a megabyte, and no more" with scenarios {
+  with_tool(() => {
+    expect run_command("breed 7 -g 2 -t 5 --save champion").exit_code == 0
+    saved = read_file("champion") else panic("it wasn't saved")
+    for (size, exit_code) in [(1_000_000, 0), (1_000_001, 2)] {
+      write_file("padded", saved.pad_end(size))
+      expect run_command("fly padded").exit_code == exit_code
+    }
+  })
+}
+
 test "a file that can't be read or saved is reported" with scenarios {
   with_tool(() => {
     expect run_command("fly x")
