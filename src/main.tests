@@ -33,6 +33,16 @@ test "a bad command line is refused" with scenarios {
   })
 }
 
+test "a count that's too large is told the range that's really accepted" with scenarios {
+  with_tool(() => {
+    for option in ["--generations", "--trials"] {
+      refusal = run_command("breed 1 {option} 4294967296")
+      expect refusal.exit_code == 2
+      expect refusal.stderr == "aeroplane: {option} must be 1 to 4294967295 (see --help)\n"
+    }
+  })
+}
+
 test "a saved champion flies its recorded score" (seed: u64) with scenarios {
   with_tool(() => {
     bred = run_command("breed {seed} -g 2 -t 5 --save champion")
