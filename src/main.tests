@@ -33,12 +33,15 @@ test "a bad command line is refused" with scenarios {
   })
 }
 
-test "a count that's too large is told the range that's really accepted" with scenarios {
+test "a count that's out of range is told the range that's really accepted" (beyond: u32)
+    with scenarios {
   with_tool(() => {
     for option in ["--generations", "--trials"] {
-      refusal = run_command("breed 1 {option} 4294967296")
-      expect refusal.exit_code == 2
-      expect refusal.stderr == "aeroplane: {option} must be 1 to 4294967295 (see --help)\n"
+      for count in [-Int(beyond), (1 << 32) + Int(beyond)] {
+        refusal = run_command("breed 1 {option} {count}")
+        expect refusal.exit_code == 2
+        expect refusal.stderr == "aeroplane: {option} must be 1 to 4294967295 (see --help)\n"
+      }
     }
   })
 }
