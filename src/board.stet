@@ -159,7 +159,7 @@ fn deal(trials: Trials, edit threads: [Thread]) {
   claim are_dealt(threads, trials) and threads.all(thread => not thread.has_posted)
 
   pack = min(lanes, trials / threads.size)
-  spare = Int(trials).ceil_div(pack) - threads.size
+  spare = trials.ceil_div(pack) - threads.size
   var packs = threads.map(thread => 1 + Int(thread.speed * F64(spare)))
 
   // Each pack that rounding left over goes to whoever would finish it first.

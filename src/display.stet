@@ -18,8 +18,8 @@ pub fn distance(score: Score) -> Text {
 }
 
 pub fn heading(recipe: Recipe) -> Text {
-  generations = Int(recipe.generations).with_noun("generation", "generations")
-  "Seed {recipe.seed}: {generations} of {Int(recipe.trials).with_noun("trial", "trials")}"
+  generations = recipe.generations.with_noun("generation", "generations")
+  "Seed {recipe.seed}: {generations} of {recipe.trials.with_noun("trial", "trials")}"
 }
 
 // Progress is shown at generations 1, 2, 5, 10, 20, 50 and so on, since it's quickest at first.

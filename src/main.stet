@@ -81,7 +81,7 @@ fn evolve(recipe: Recipe, workers: Workers, is_saving: Bool) -> Pedigree {
   )
   claim result.recipe == recipe and result.champion.generation <= recipe.generations
   claim is_earned(result.champion)
-  claim is_unbeaten(result.champion, recipe.seed, recipe.trials, recipe.generations)
+  claim is_unbeaten(result.champion, recipe.seed, recipe.trials, u32(recipe.generations))
 
   start = Clock.monotonic()
   output.print("{display.heading(recipe)}\n", is_saving)
@@ -99,7 +99,7 @@ fn evolve(recipe: Recipe, workers: Workers, is_saving: Bool) -> Pedigree {
 
   seconds = (Clock.monotonic() - start).float_seconds()
   io.print_error("Bred by {copies.size.with_noun("worker", "workers")} in {seconds.to_fixed(2)} s")
-  proof team.the_champion_is_deserved(recipe.seed, recipe.trials, recipe.generations)
+  proof team.the_champion_is_deserved(recipe.seed, recipe.trials, u32(recipe.generations))
   Pedigree { recipe, champion: copies[0].champion }
 }
 

@@ -4,7 +4,7 @@ import ./design { Design, Feature, feature_count }
 import ./evolution { Champion }
 import ./team { Trials }
 
-pub type Generations = u32 where it >= 1
+pub type Generations = Int where 1 <= it <= 4_294_967_295
 
 // These are all that a champion depends on.
 pub data Recipe { seed: u64, generations: Generations, trials: Trials }

@@ -14,8 +14,8 @@ import ./pedigree { Recipe }
 import ./ranking { Report, is_report_of, report_of }
 import ./squadron { Hangar }
 
-// The number of flights in each generation.
-pub type Trials = u32 where it >= 1
+// The number of flights in each generation. A trial's number has to fit in a u32.
+pub type Trials = Int where 1 <= it <= 4_294_967_295
 pub type Workers = Int where it >= 1
 
 // Waking a thread can take a tenth of a generation, so one that's waiting stays awake for a while.
@@ -131,7 +131,7 @@ pub fn breed(
     identical(replica, bred_alone(recipe.seed, recipe.trials, recipe.generations))
   }
 
-  hired = min(workers, Int(recipe.trials))
+  hired = min(workers, recipe.trials)
   threads = min(hired, core_count)
   crews = with Notices = Board.new(recipe, threads, Clock.monotonic()), Finish = Finishers {} {
     cores.each(threads, thread => {
