@@ -107,6 +107,21 @@ fn fly(file: cli.File) -> u8 {
   // A champion that can be read is accepted just when it flies its recorded score.
   claim (result == 0) == any Pedigree.from_json(_) returned saved { is_earned(saved.champion) }
 
+  // It's the named file that's judged, and only one that can't be read escapes judgement.
+  claim before io.read(path, _) { identical(path, file.path()) }
+  claim before Pedigree.from_json(text) {
+    any io.read(_, _) returned bytes { bytes == text }
+  }
+
+  claim (result == 1) == any Pedigree.from_json(_) returned saved { not is_earned(saved.champion) }
+  claim result <= 1 or (result == 2 and (io.read failed or Pedigree.from_json failed))
+
+  // What's shown is the file's champion, with the score that it really flies.
+  claim before display.portrait(champion, flown) {
+    flown.score == Plane.thrown(champion.design).at_rest().score()
+      and any Pedigree.from_json(_) returned saved { identical(saved.champion, champion) }
+  }
+
   // No file can fill the memory, even an endless one.
   claim never uses files except [io.read]
   claim before io.read(_, max_bytes) { 0 <= max_bytes <= 10_000_000 }
