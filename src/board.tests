@@ -70,3 +70,19 @@ test "the order in which threads post doesn't move a report" {
   board.read_reports(board.recipe, 1, edit reports)
   expect reports.map(report => Int(trial_of(report))) == List.filled_by(50, i => i)
 }
+
+// `deal` isn't proved not to panic, and its floats have the most to round at these sizes.
+test "up to the most trials can be dealt to the most threads, at any speeds" (
+  slowdowns: List<u8>,
+  extra_threads: u8,
+) {
+  count = 1 + Int(extra_threads)
+  rates = List.filled_by(count, i => F64(0.7).powi(Int(slowdowns.get(i) else 0)))
+  total = rates.sum()
+  for trials in [count, 2 * count - 1, lanes * count + 1, Int(u32.max_value())] {
+    var threads = rates.map(rate => Thread { speed: rate / total })
+    deal(trials, edit threads)
+    expect threads.all(thread => thread.share.size >= 1)
+    expect threads.sum(thread => Int(thread.share.size)) == trials
+  }
+}
