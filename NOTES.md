@@ -4,6 +4,15 @@
 - SPEC.md doesn't say what makes a plane good. Here it's the distance of one throw in still air.
 - SPEC.md doesn't say which design is the champion. Here it's the best that flew in any generation,
   and not the last generation's average.
+- Should a score have to survive a finer time step? Some champions owe up to 5% of their distance to
+  the step's error, without gaining energy (README.md). They count here, since a finer step or a
+  second check would change the champions of seeds that people have shared.
+- Should `fly` check that the file's seed really breeds its design? Here it only checks the score,
+  so a file with an edited seed is accepted, and that seed is printed. Checking would take as long
+  as breeding.
+- Should trials and workers have lower limits? Here `-t` can ask for more memory than the computer
+  has, and since every worker does all of the sums, `-g 1 -t 100000 -w 100000` takes 47 s. A limit
+  would also refuse runs that a larger computer could make.
 
 ## Rules that must always hold
 1. My friend gets my champion, to the last bit, from my seed and settings, with any number of workers.
@@ -35,4 +44,3 @@
   that's lost another way, as on a full disk, exits with 101. A failed save's 3 comes before either.
 - `fly` refuses a file that's over 1 MB or lacks any member, and a design that has an unknown feature
   or one out of range. A distance of null means that the flight blew up.
-- `fly` checks the score, and not that the file's seed really breeds that design.
