@@ -1,31 +1,28 @@
 # Notes
 
 ## Open questions
-- SPEC.md doesn't say what makes a plane good. Here it's the distance of one throw in still air.
-- SPEC.md doesn't say which design is the champion. Here it's the best that flew in any generation,
-  and not the last generation's average.
-- Should a score have to survive a finer time step? Some champions owe up to 5% of their distance to
-  the step's error, without gaining energy (README.md). They count here, since a finer step or a
-  second check would change the champions of seeds that people have shared.
-- Should `fly` check that the file's seed really breeds its design? Here it only checks the score,
-  so a file with an edited seed is accepted, and that seed is printed. Checking would take as long
-  as breeding.
-- Should trials and workers have lower limits? Here `-t` can ask for more memory than the computer
-  has, and since every worker does all of the sums, `-g 1 -t 100000 -w 100000` takes 47 s. A limit
-  would also refuse runs that a larger computer could make.
+None.
 
 ## Rules that must always hold
-1. My friend gets my champion, to the last bit, from my seed and settings, with any number of workers.
-   That includes later versions, so the physics, the search and the order of their arithmetic are fixed.
+1. My friend gets my champion, to the last bit, from my seed and settings, throws included, with any
+   number of workers. That includes later versions, so the physics, the slips, the search and the
+   order of their arithmetic are fixed. Breeding with one throw gives the champions, output, files
+   and speed that it did before there were throws.
 2. The workers' copies of the design agree after every generation.
 3. Who finishes first never changes the ranking, even when scores tie or flights blow up.
-4. A flight that blew up never beats one that landed.
-5. Flying my saved champion again gives its recorded score.
-6. The champion earned its score: no flight of the run went farther, and it didn't get there on
-   energy that the simulation's errors made up.
-7. A hundred thousand flights take seconds, and more cores shorten the wait.
+4. A flight that blew up never beats one that landed. A design has blown up if any of its throws did.
+5. Flying my saved champion again gives its recorded score, whichever version saved it.
+6. The champion earned its score: that counts each of its throws exactly once, no design of the run
+   scored more, and it didn't get there on energy that the simulation's errors made up.
+7. A hundred thousand flights take seconds, and more cores shorten the wait. A flight costs about the
+   same with any number of throws, and memory doesn't grow with trials times throws.
 
 ## Other rules
+- Distance is the contest. A design's score, the ancestor's too, is the mean of its 1 to 256 throws
+  in whole millimetres, rounded down, so -660.3 becomes -661. It needn't survive a finer time step.
+- In throw k, counting from 0, a feature slips by reach * (((k * stride + 128) mod 257) - 128) / 128,
+  and stops at the end of its range. The reaches and strides are in src/design.stet.
+- The champion is the best design of any generation, without slips.
 - A seed is a whole number from 0 to 2^64 - 1. It chooses the ancestor, which is generation 0, as
   well as every perturbation. Generations and trials each go from 1 to 2^32 - 1.
 - Equal scores rank by trial number, lowest first, and so do flights that blew up. A champion keeps
@@ -34,6 +31,7 @@
 - A flight has blown up if it gains more energy than would lift it a millimetre, stops being a
   number, is still up after two minutes, or lands an impossible 2,147 km away or more. The search
   learns nothing from it.
+- Trials and workers aren't limited to what the computer can bear.
 - There are never more workers than trials. If there are more workers than cores, they take turns
   on the cores' threads, and each still has its own copy.
 - Standard output never depends on the workers or the clock. Their number and the time taken go to
@@ -42,5 +40,12 @@
 - Lost output doesn't stop a save. If the output's reader leaves, as `head` does, `breed --save`
   finishes, saves and exits with 141, while a plain `breed` exits with 141 at its next line. Output
   that's lost another way, as on a full disk, exits with 101. A failed save's 3 comes before either.
-- `fly` refuses a file that's over 1 MB or lacks any member, and a design that has an unknown feature
-  or one out of range. A distance of null means that the flight blew up.
+- "Take most care" names the worst of twenty flights, which move each slipping feature alone, down
+  and then up by its whole reach, kept in range. A blow-up is worst, and a tie goes to the earliest.
+- A file only has "throws" if there were several, and one without it means 1.
+- `fly` refuses a file that's over 1 MB, lacks any other member or has "throws" out of range or null,
+  and a design that has an unknown feature or one out of range. A distance of null means that a
+  throw blew up.
+- `fly` checks the score with the file's own throws, and doesn't check the seed. `--throws` changes
+  neither that check nor the exit code, and adds nothing after a mismatch. After a match it adds its
+  "Over" line, even for the file's own number, and "Take most care" unless that's been shown.
