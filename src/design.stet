@@ -19,6 +19,29 @@ pub table Feature | label: Str       | unit: Str | low: F64 | high: F64 | is_who
 
 pub const feature_count = 12
 
+// A hand misses a feature's value by up to its reach, either way. The stride sets the order in
+// which the throws go through those misses.
+pub data Slip { reach: F64, stride: u8 }
+
+pub table slip_of(feature: Feature) -> Slip? {
+  :nose_folds     => none
+  :fold_depth     => Slip { reach: 1.0, stride: 69 }
+  :corner_folds   => Slip { reach: 2.0, stride: 39 }
+  :keel_depth     => Slip { reach: 1.0, stride: 60 }
+  :winglet_height => Slip { reach: 1.0, stride: 81 }
+  :dihedral       => Slip { reach: 2.0, stride: 28 }
+  :nose_droop     => Slip { reach: 1.0, stride: 114 }
+  :elevator_depth => Slip { reach: 1.0, stride: 92 }
+  :elevator_angle => Slip { reach: 1.0, stride: 101 }
+  :clip_mass      => none
+  :clip_position  => Slip { reach: 2.0, stride: 22 }
+  :throw_angle    => Slip { reach: 3.0, stride: 49 }
+}
+
+pub const most_throws = 256
+
+pub type ThrowNumber = Int where 0 <= it < most_throws
+
 // One number for each feature, in the table's order.
 pub type Values = [F64; feature_count]
 
@@ -36,6 +59,15 @@ pub inline fn Feature.nearest(self, wanted: F64) -> F64 {
 
   in_range = if wanted >= @low { min(wanted, @high) } else { @low }  // A NaN becomes `low`.
   if @is_whole { in_range.round() } else { in_range }
+}
+
+// Returns what a hand makes of this value in this throw. Throw 0 even keeps the sign of a zero.
+inline fn Feature.slipped(self, value: F64, throw: ThrowNumber) -> F64 {
+  claim if @allows(value) { @allows(result) }
+
+  slip = slip_of(self) else return value
+  if throw == 0 { return value }
+  @nearest(value + slip.reach * F64((throw * slip.stride + 128) % 257 - 128) / 128.0)
 }
 
 // Each feature has to allow its value.
@@ -57,6 +89,21 @@ pub fn Design.nearest(wanted: Values) -> Design {
 }
 
 pub inline fn Design.get(self, feature: Feature) -> F64 { @values[Int(feature)] }
+
+// Returns the design as it's really folded and thrown in this throw.
+pub fn Design.slipped(self, throw: ThrowNumber) -> Design {
+  claim every i in 0..feature_count {
+    identical(result.values[i], Feature.all[i].slipped(@values[i], throw))
+  }
+
+  claim if throw == 0 { identical(result, self) }
+  claim identical(result.get(:nose_folds), @get(:nose_folds))
+  claim identical(result.get(:clip_mass), @get(:clip_mass))
+
+  var values = copy @values
+  for i, feature in Feature.all { values[i] = feature.slipped(@values[i], throw) }
+  Design { values }
+}
 
 // Designs are made and flown this many at a time, one in each vector lane.
 pub const lanes = 16

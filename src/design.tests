@@ -21,3 +21,23 @@ test "only folds are rounded" {
   expect not Feature.nose_folds.allows(2.6)
   expect not Feature.dihedral.allows(F64.nan())
 }
+
+// These are the ticket's reaches and strides, in the features' order.
+const reaches = [0, 1, 2, 1, 1, 2, 1, 1, 1, 0, 2, 3]
+const strides = [0, 69, 39, 60, 81, 28, 114, 92, 101, 0, 22, 49]
+
+test "every throw slips by the formula, and stops at the end of a range" (dials: samples.Dials) {
+  exact = samples.dialed(dials)
+  for k in 0..256 {
+    slipped = exact.slipped(k)
+    for i, feature in Feature.all {
+      miss = F64(reaches[i] * ((k * strides[i] + 128) % 257 - 128)) / 128.0
+      expect slipped.values[i] == (exact.values[i] + miss).clamp(feature.low, feature.high)
+    }
+  }
+}
+
+test "throw 0 is exact to the last bit" {
+  exact = samples.altered(samples.glider(), :throw_angle, -0.0)
+  expect exact.slipped(0).values.map(x => x.bits()) == exact.values.map(x => x.bits())
+}
