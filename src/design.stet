@@ -90,6 +90,13 @@ pub fn Design.nearest(wanted: Values) -> Design {
 
 pub inline fn Design.get(self, feature: Feature) -> F64 { @values[Int(feature)] }
 
+// Changes one feature, as far as its range allows.
+pub fn Design.moved(self, feature: Feature, change: F64) -> Design {
+  var values = copy @values
+  values[Int(feature)] = feature.nearest(@get(feature) + change)
+  Design { values }
+}
+
 // Returns the design as it's really folded and thrown in this throw.
 pub fn Design.slipped(self, throw: ThrowNumber) -> Design {
   claim every i in 0..feature_count {

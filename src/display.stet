@@ -5,8 +5,10 @@ import sha256
 import ./design { Design, Feature }
 import ./evolution { Champion }
 import ./flight { Flight, Score }
+import ./hand { Mistake }
 import ./pedigree { Recipe }
 import ./pictures
+import ./ranking
 
 type Metres = Decimal(3)
 
@@ -54,6 +56,23 @@ pub fn portrait(champion: Champion, flown: Flight) -> Text {
   lines.push("")
   lines.append(flight_lines(flown))
   lines.join("\n")
+}
+
+// Sums up the scores of a design's throws.
+pub fn average(scores: [Score]) -> Text {
+  over = "Over {scores.size.with_noun("throw", "throws")}"
+  mean = hand.mean(scores)
+  if mean is :blew_up { return "{over} it blew up." }
+  var ranked = copy scores
+  ranked.sort_with(ranking.beats)
+  (shortest, longest) = (ranked[ranked.size - 1], ranked[0])
+  "{over} it averaged {distance(mean)}, from {distance(shortest)} to {distance(longest)}."
+}
+
+pub fn advice(worst: Mistake) -> Text {
+  Mistake { feature, value, score } = worst
+  "Take most care with the {feature.label}:"
+    + " at {value.to_fixed(2)} {feature.unit} it flies {distance(score)}."
 }
 
 fn feature_line(design: Design, feature: Feature) -> Text {

@@ -14,3 +14,13 @@ test "a flight that blew up isn't drawn" {
   champion = Champion { design: glider(), score: :blew_up, generation: 0 }
   expect portrait(champion, flight.fly(spoiled(each(Defect.all)))).ends_with("no path to draw.")
 }
+
+expect average([:landed(5), :landed(-3), :landed(9), :landed(4)])
+  == "Over 4 throws it averaged 0.003 m, from -0.003 m to 0.009 m."
+
+test "throws and mistakes that blew up say so" {
+  expect average([:landed(5), :blew_up]) == "Over 2 throws it blew up."
+  expect average([:blew_up]) == "Over 1 throw it blew up."
+  expect advice(Mistake { feature: :keel_depth, value: 8.4, score: :blew_up })
+    == "Take most care with the keel depth: at 8.40 mm it flies no distance (it blew up)."
+}

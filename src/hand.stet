@@ -1,6 +1,7 @@
 // How a design flies from a human hand, which slips a little in every throw but the first.
-import ./design { Design, ThrowNumber, most_throws }
+import ./design { Design, Feature, ThrowNumber, most_throws, slip_of }
 import ./flight { Plane, Score, impossible_distance }
+import ./ranking
 
 pub type Throws = Int where 1 <= it <= most_throws
 
@@ -47,4 +48,39 @@ pub fn mean(scores: [Score]) -> Score {
   }
 
   :landed(total.floor_div(scores.size))
+}
+
+// A flight with one feature moved to this value.
+pub data Mistake { feature: Feature, value: F64, score: Score }
+
+// Moves each slipping feature alone, down and then up by its whole reach.
+pub fn mistakes(design: Design) -> List<Mistake> {
+  var made = List<Mistake>()
+  for feature in Feature.all {
+    slip = slip_of(feature) else continue
+    for change in [-slip.reach, slip.reach] {
+      moved = design.moved(feature, change)
+      score = flight.fly(Plane.thrown(moved)).score
+      made.push(Mistake { feature, value: moved.get(feature), score })
+    }
+  }
+
+  made
+}
+
+pub fn worst(made: [Mistake]) -> Mistake {
+  require made.size >= 1
+
+  // None is worse, and a tie goes to the earliest.
+  claim every mistake in made { not ranking.beats(result.score, mistake.score) }
+  claim any i in 0..made.size {
+    identical(result, made[i]) and every j in 0..i { ranking.beats(made[j].score, result.score) }
+  }
+
+  var found = 0
+  for i, mistake in made {
+    if ranking.beats(made[found].score, mistake.score) { found = i }
+  }
+
+  made[found]
 }

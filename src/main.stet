@@ -1,5 +1,5 @@
 // aeroplane breed SEED [--save FILE]
-// aeroplane fly FILE
+// aeroplane fly FILE [--throws N]
 //
 // It exits with 1 if a saved champion doesn't fly its recorded score, with 2 for a bad command line
 // or a file that can't be read, and with 3 if the champion can't be saved. Like any Stet program,
@@ -10,6 +10,7 @@ import io
 import system
 import ./display
 import ./flight { Plane }
+import ./hand { Throws }
 import ./output
 import ./pedigree { Generations, Pedigree, Recipe }
 import ./team { Trials, Workers, bred_alone, is_earned, is_unbeaten }
@@ -19,14 +20,18 @@ const most_file_bytes = 1_000_000
 
 // Evolves paper aeroplanes in simulated flight.
 type Command =
-  | breed(seed: u64, Breed)  // breed a champion, which is the same on any computer
-  | fly(file: cli.File)      // fly a saved champion again, and check its score
+  | breed(seed: u64, Breed)   // breed a champion, which is the same on any computer
+  | fly(file: cli.File, Fly)  // fly a saved champion again, and check its score
 
 data Breed {
   generations: Generations = 200,  // how many generations to breed
   trials: Trials = 512,            // how many planes fly in each generation
   workers: Workers?,               // how many workers share the flights, if not one for each core
   save: cli.File?,                 // where to save the champion
+}
+
+data Fly {
+  throws: Throws?,  // also show how it does over this many throws, with a hand's slips
 }
 
 Command is cli.Cli
@@ -37,6 +42,8 @@ Breed is cli.Cli {
   workers as "-w --workers"
   save as "-s --save"
 }
+
+Fly is cli.Cli { throws as "-n --throws" }
 
 fn breed(seed: u64, options: Breed) -> u8 {
   // What's shown and saved is the champion of this seed and these settings.
@@ -103,7 +110,7 @@ fn evolve(recipe: Recipe, workers: Workers, is_saving: Bool) -> Pedigree {
   Pedigree { recipe, champion: copies[0].champion }
 }
 
-fn fly(file: cli.File) -> u8 {
+fn fly(file: cli.File, options: Fly) -> u8 {
   // A champion that can be read is accepted just when it flies its recorded score.
   claim (result == 0) == any Pedigree.from_json(_) returned saved { is_earned(saved.champion) }
 
@@ -131,8 +138,8 @@ fn fly(file: cli.File) -> u8 {
     return report_error(2, "{file.text()} isn't a saved champion: {e}")
   }
 
-  recorded = pedigree.champion.score
-  flown = flight.fly(Plane.thrown(pedigree.champion.design))
+  (design, recorded) = (pedigree.champion.design, pedigree.champion.score)
+  flown = flight.fly(Plane.thrown(design))
   Console.print("{display.heading(pedigree.recipe)}\n")
   Console.print(display.portrait(pedigree.champion, flown))
   if flown.score != recorded {
@@ -143,6 +150,11 @@ fn fly(file: cli.File) -> u8 {
   }
 
   Console.print("That matches its recorded score.")
+  if options.throws is some(throws) {
+    Console.print("\n{display.average(hand.throw_all(design, throws))}")
+    Console.print(display.advice(hand.worst(hand.mistakes(design))))
+  }
+
   0
 }
 
@@ -155,6 +167,6 @@ fn main() -> u8 {
   command = cli.read<Command>("aeroplane") catch e { return cli.report(e) }
   match command {
     :breed(seed, options) => breed(seed, options)
-    :fly(file) => fly(file)
+    :fly(file, options) => fly(file, options)
   }
 }

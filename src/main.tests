@@ -133,3 +133,39 @@ test "a seed still breeds the champion that it always has" with scenarios {
     expect run_command("breed 7 -g 5 -t 40").stdout.bytes == seed_7_output
   })
 }
+
+// This was saved before there were throws.
+const old_file = """
+  \{
+    "seed": 2,
+    "generations": 200,
+    "trials": 512,
+    "born_in_generation": 187,
+    "distance_mm": 74012,
+    "design": \{
+      "nose_folds": 1,
+      "fold_depth": 21.555484430903306,
+      "corner_folds": 95,
+      "keel_depth": 26.197684705347598,
+      "winglet_height": 29.93847292350778,
+      "dihedral": 20.840812298475438,
+      "nose_droop": 15,
+      "elevator_depth": 24.53514779286867,
+      "elevator_angle": 6.305076476434748,
+      "clip_mass": 0,
+      "clip_position": 56.813264794194296,
+      "throw_angle": 50.85714744522643
+    }
+  }
+  """
+
+test "fly shows how an old champion bears slips" with scenarios {
+  with_tool(() => {
+    write_file("old", old_file)
+    stdout = run_command("fly old").stdout
+      + "\nOver 16 throws it averaged 47.347 m, from 22.709 m to 74.012 m.\n"
+      + "Take most care with the elevator angle: at 5.31 deg it flies 24.140 m.\n"
+    expect stdout.contains("a height of 7.5 m.\nThat matches its recorded score.\n\nOver")
+    expect run_command("fly old -n 16") == CommandResult { exit_code: 0, stdout }
+  })
+}
