@@ -21,7 +21,8 @@ pub fn distance(score: Score) -> Text {
 
 pub fn heading(recipe: Recipe) -> Text {
   generations = recipe.generations.with_noun("generation", "generations")
-  "Seed {recipe.seed}: {generations} of {recipe.trials.with_noun("trial", "trials")}"
+  throws = if recipe.throws > 1 { ", {recipe.throws} throws each" } else { "" }
+  "Seed {recipe.seed}: {generations} of {recipe.trials.with_noun("trial", "trials")}{throws}"
 }
 
 // Progress is shown at generations 1, 2, 5, 10, 20, 50 and so on, since it's quickest at first.
@@ -43,8 +44,9 @@ pub fn fingerprint(design: Design) -> Text {
   codec.hex(sha256.sha256(bits)[..8])
 }
 
-// Shows a champion with its flight, whose score is the one that's printed.
-pub fn portrait(champion: Champion, flown: Flight) -> Text {
+// Shows a champion with the flight of throw 0, and the scores of all its throws if it has several.
+// Those are what's printed, and not its recorded score.
+pub fn portrait(champion: Champion, flown: Flight, scores: [Score]) -> Text {
   name = "Champion {fingerprint(champion.design)}, born in generation {champion.generation}"
   var lines: List<Text> = [name, ""]
   plan = pictures.plan(champion.design)
@@ -55,6 +57,11 @@ pub fn portrait(champion: Champion, flown: Flight) -> Text {
 
   lines.push("")
   lines.append(flight_lines(flown))
+  if scores.size > 1 {
+    lines.push(average(scores))
+    lines.push(advice(hand.worst(hand.mistakes(champion.design))))
+  }
+
   lines.join("\n")
 }
 

@@ -12,7 +12,10 @@ test "the fingerprint notices the last bit of any feature" {
 
 test "a flight that blew up isn't drawn" {
   champion = Champion { design: glider(), score: :blew_up, generation: 0 }
-  expect portrait(champion, flight.fly(spoiled(each(Defect.all)))).ends_with("no path to draw.")
+  flown = flight.fly(spoiled(each(Defect.all)))
+  expect portrait(champion, flown, [:blew_up]).ends_with("no path to draw.")
+  expect portrait(champion, flown, [:blew_up, :landed(5)])
+    .contains("no path to draw.\nOver 2 throws it blew up.\nTake most care")
 }
 
 expect average([:landed(5), :landed(-3), :landed(9), :landed(4)])

@@ -48,7 +48,7 @@ Fly is cli.Cli { throws as "-n --throws" }
 fn breed(seed: u64, options: Breed) -> u8 {
   // What's shown and saved is the champion of this seed and these settings.
   spec due = bred_alone(seed, options.trials, options.generations).champion
-  claim before display.portrait(champion, flown) {
+  claim before display.portrait(champion, flown, _) {
     identical(champion, due) and flown.score == due.score
   }
 
@@ -68,7 +68,7 @@ fn breed(seed: u64, options: Breed) -> u8 {
   pedigree = evolve(recipe, options.workers else cores.count(), is_saving)
   flown = flight.fly(Plane.thrown(pedigree.champion.design))
   if flown.score != pedigree.champion.score { panic("the champion didn't fly its score again") }
-  output.print("\n{display.portrait(pedigree.champion, flown)}", is_saving)
+  output.print("\n{display.portrait(pedigree.champion, flown, [flown.score])}", is_saving)
   if options.save is some(file) {
     io.save_or_print(file.path(), add => add(pedigree.to_json())) catch e {
       return report_error(3, "the champion wasn't saved: {e}")
@@ -87,7 +87,7 @@ fn evolve(recipe: Recipe, workers: Workers, is_saving: Bool) -> Pedigree {
     bred_alone(recipe.seed, recipe.trials, recipe.generations).champion,
   )
   claim result.recipe == recipe and result.champion.generation <= recipe.generations
-  claim is_earned(result.champion)
+  claim is_earned(result.champion, 1)
   claim is_unbeaten(result.champion, recipe.seed, recipe.trials, u32(recipe.generations))
 
   start = Clock.monotonic()
@@ -112,7 +112,8 @@ fn evolve(recipe: Recipe, workers: Workers, is_saving: Bool) -> Pedigree {
 
 fn fly(file: cli.File, options: Fly) -> u8 {
   // A champion that can be read is accepted just when it flies its recorded score.
-  claim (result == 0) == any Pedigree.from_json(_) returned saved { is_earned(saved.champion) }
+  claim (result == 0)
+    == any Pedigree.from_json(_) returned saved { is_earned(saved.champion, saved.recipe.throws) }
 
   // It's the named file that's judged, and only one that can't be read escapes judgement.
   claim before io.read(path, _) { identical(path, file.path()) }
@@ -120,13 +121,20 @@ fn fly(file: cli.File, options: Fly) -> u8 {
     any io.read(_, _) returned bytes { bytes == text }
   }
 
-  claim (result == 1) == any Pedigree.from_json(_) returned saved { not is_earned(saved.champion) }
+  claim (result == 1)
+    == any Pedigree.from_json(_) returned saved {
+      not is_earned(saved.champion, saved.recipe.throws)
+    }
+
   claim result <= 1 or (result == 2 and (io.read failed or Pedigree.from_json failed))
 
-  // What's shown is the file's champion, with the score that it really flies.
-  claim before display.portrait(champion, flown) {
+  // What's shown is the file's champion, with the scores that it really flies in the file's throws.
+  claim before display.portrait(champion, flown, scores) {
     flown.score == Plane.thrown(champion.design).at_rest().score()
-      and any Pedigree.from_json(_) returned saved { identical(saved.champion, champion) }
+      and any Pedigree.from_json(_) returned saved {
+        identical(saved.champion, champion)
+          and scores == hand.throws_due(champion.design, saved.recipe.throws)
+      }
   }
 
   // No file can fill the memory, even an endless one.
@@ -139,20 +147,24 @@ fn fly(file: cli.File, options: Fly) -> u8 {
   }
 
   (design, recorded) = (pedigree.champion.design, pedigree.champion.score)
-  flown = flight.fly(Plane.thrown(design))
+  scores = hand.throw_all(design, pedigree.recipe.throws)
   Console.print("{display.heading(pedigree.recipe)}\n")
-  Console.print(display.portrait(pedigree.champion, flown))
-  if flown.score != recorded {
+  Console.print(display.portrait(pedigree.champion, flight.fly(Plane.thrown(design)), scores))
+  (score, has_several) = (hand.mean(scores), scores.size > 1)
+  if score != recorded {
+    verb = if has_several { "averaged" } else { "flew" }
     return report_error(
       1,
-      "it flew {display.distance(flown.score)}, but its record says {display.distance(recorded)}",
+      "it {verb} {display.distance(score)}, but its record says {display.distance(recorded)}",
     )
   }
 
   Console.print("That matches its recorded score.")
   if options.throws is some(throws) {
     Console.print("\n{display.average(hand.throw_all(design, throws))}")
-    Console.print(display.advice(hand.worst(hand.mistakes(design))))
+    if not has_several {
+      Console.print(display.advice(hand.worst(hand.mistakes(design))))
+    }
   }
 
   0

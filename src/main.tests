@@ -169,3 +169,61 @@ test "fly shows how an old champion bears slips" with scenarios {
     expect run_command("fly old -n 16") == CommandResult { exit_code: 0, stdout }
   })
 }
+
+fn old_file_with_throws(throws: Int) -> Text {
+  old_file.replace(`"trials": 512,`, "\"trials\": 512, \"throws\": {throws},")
+}
+
+test "a record is checked with the file's own throws, and a mismatch adds nothing" with scenarios {
+  with_tool(() => {
+    write_file("boast", old_file_with_throws(16))
+    flown = run_command("fly boast")
+    expect flown.exit_code == 1
+    expect flown.stderr == "aeroplane: it averaged 47.347 m, but its record says 74.012 m\n"
+    expect flown.stdout.starts_with("Seed 2: 200 generations of 512 trials, 16 throws each\n\n")
+    expect flown.stdout.ends_with(
+      "It flew 74.012 m in 14.1 s, and reached a height of 7.5 m.\n"
+        + "Over 16 throws it averaged 47.347 m, from 22.709 m to 74.012 m.\n"
+        + "Take most care with the elevator angle: at 5.31 deg it flies 24.140 m.\n"
+    )
+    expect run_command("fly boast -n 1") == flown
+  })
+}
+
+// Its three throws average -660.3 mm.
+const backward_file = """
+  \{
+    "seed": 1, "generations": 1, "trials": 1, "throws": 3,
+    "born_in_generation": 0, "distance_mm": -661,
+    "design": \{
+      "nose_folds": 0, "fold_depth": 28, "corner_folds": 0, "keel_depth": 45,
+      "winglet_height": 11, "dihedral": 40, "nose_droop": 0, "elevator_depth": 5,
+      "elevator_angle": -5, "clip_mass": 3, "clip_position": 100, "throw_angle": 60
+    }
+  }
+  """
+
+test "a backward score rounds down, and the advice is only given once" with scenarios {
+  with_tool(() => {
+    write_file("backward", backward_file)
+    flown = run_command("fly backward -n 1")
+    expect flown.exit_code == 0
+    expect flown.stdout.starts_with("Seed 1: 1 generation of 1 trial, 3 throws each\n\n")
+    expect flown.stdout.ends_with(
+      "It flew -0.761 m in 1.8 s, and reached a height of 5.7 m.\n"
+        + "Over 3 throws it averaged -0.661 m, from -0.776 m to -0.444 m.\n"
+        + "Take most care with the elevator angle: at -4.00 deg it flies -0.854 m.\n"
+        + "That matches its recorded score.\n\n"
+        + "Over 1 throw it averaged -0.761 m, from -0.761 m to -0.761 m.\n"
+    )
+  })
+}
+
+test "a file whose throws are out of range is a bad file" with scenarios {
+  with_tool(() => {
+    write_file("bad", old_file_with_throws(each(0, 257)))
+    refusal = run_command("fly bad -n 16")
+    expect refusal.exit_code == 2 and refusal.stdout == ""
+    expect refusal.stderr.contains("isn't a saved champion") and refusal.stderr.contains("1 to 256")
+  })
+}

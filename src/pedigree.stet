@@ -2,20 +2,22 @@
 import json { Json }
 import ./design { Design, Feature, feature_count }
 import ./evolution { Champion }
+import ./hand { Throws }
 import ./team { Trials }
 
 pub type Generations = Int where 1 <= it <= 4_294_967_295
 
 // These are all that a champion depends on.
-pub data Recipe { seed: u64, generations: Generations, trials: Trials }
+pub data Recipe { seed: u64, generations: Generations, trials: Trials, throws: Throws = 1 }
 pub data Pedigree { recipe: Recipe, champion: Champion }
 
 // JSON writes a float with enough digits to read back the same bits. A flight that blew up has a
-// distance of null.
+// distance of null. A single throw isn't written, so that file is as it was before there were any.
 data Saved {
   seed: u64,
   generations: Generations,
   trials: Trials,
+  throws: Throws = 1,
   born_in_generation: u32,
   distance_mm: Int?,
   design: Map<Text, F64>,
@@ -24,6 +26,7 @@ data Saved {
 Saved is Json {
   is_saved = true
   writes_null = true
+  omits_defaults = true
 }
 
 pub type BadDesign = missing(Feature) | unfoldable(Feature) | unknown_feature(Text)
@@ -84,7 +87,8 @@ proof fn reads_back(text: Str, saved: Saved, pedigree: Pedigree) {
 }
 
 spec fn Saved.records(self, pedigree: Pedigree) -> Bool {
-  Recipe { seed: @seed, generations: @generations, trials: @trials } == pedigree.recipe
+  Recipe { seed: @seed, generations: @generations, trials: @trials, throws: @throws }
+      == pedigree.recipe
     and @born_in_generation == pedigree.champion.generation
     and match pedigree.champion.score {
       :landed(millimetres) => @distance_mm == millimetres
@@ -107,6 +111,7 @@ fn Saved.of(pedigree: Pedigree) -> Saved {
     seed: recipe.seed,
     generations: recipe.generations,
     trials: recipe.trials,
+    throws: recipe.throws,
     born_in_generation: u32(champion.generation),
     distance_mm: match champion.score {
       :landed(millimetres) => millimetres
@@ -122,7 +127,7 @@ fn Saved.pedigree(self) -> Pedigree {
   }
 
   Pedigree {
-    recipe: Recipe { seed: @seed, generations: @generations, trials: @trials },
+    recipe: Recipe { seed: @seed, generations: @generations, trials: @trials, throws: @throws },
     champion: Champion {
       design: design_from(@design),
       score: if @distance_mm is some(millimetres) { :landed(millimetres) } else { :blew_up },

@@ -57,3 +57,23 @@ test "nothing is made up for a member that's missing" {
   name = each(lines.filter_map(line => line.split('"').get(1).map(part => Text(part))))
   expect Pedigree.from_json(saved_glider().replace("\"{name}\"", "\"other\"")) fails _
 }
+
+fn glider_with_throws(throws: Str) -> Text {
+  saved_glider().replace(`"trials": 4,`, "\"trials\": 4,\n  \"throws\": {throws},")
+}
+
+test "throws are only written if there are several, and are 1 if they're missing" {
+  expect not saved_glider().contains("throws")
+  expect Pedigree.from_json(saved_glider()).recipe.throws == 1
+  expect Pedigree.from_json(glider_with_throws("1")).to_json() == saved_glider()
+
+  throws = each(2, 256)
+  pedigree = Pedigree.from_json(glider_with_throws("{throws}"))
+  expect pedigree.recipe.throws == throws
+  expect pedigree.to_json() == glider_with_throws("{throws}")
+}
+
+test "throws that are out of range are refused" {
+  throws = each("0", "257", "-1", "4294967297", "2.5", "null", `"16"`)
+  expect Pedigree.from_json(glider_with_throws(throws)) fails json.Error { path: "throws", .. }
+}

@@ -10,6 +10,7 @@ import ./design { lanes }
 import ./evolution { Champion, Replica }
 import ./flight { Plane, Score }
 import ./formation { Formation }
+import ./hand { Throws }
 import ./pedigree { Recipe }
 import ./ranking { Report, is_report_of, report_of }
 import ./squadron { Hangar }
@@ -41,9 +42,9 @@ fn Finishers.all(self) -> List<Crew> { @crews }
 
 locked port Finish = Finishers { add, all }
 
-// Flying the champion again gives its score.
-pub spec fn is_earned(champion: Champion) -> Bool {
-  champion.score == Plane.thrown(champion.design).at_rest().score()
+// Flying each of the champion's throws again gives its score.
+pub spec fn is_earned(champion: Champion, throws: Throws) -> Bool {
+  champion.score == hand.score_due(champion.design, throws)
 }
 
 // Neither the ancestor nor any trial of these generations landed farther away, and if any of them
@@ -66,7 +67,7 @@ pub proof fn the_champion_is_deserved(seed: u64, trials: Trials, generations: u3
   decreases generations
 
   claim bred.champion.generation <= generations
-  claim is_earned(bred.champion)
+  claim is_earned(bred.champion, 1)
   claim is_unbeaten(bred.champion, seed, trials, generations)
 
   if generations > 0 {
@@ -79,9 +80,9 @@ proof fn a_generation_is_judged_fairly(before: Replica, trials: Trials) {
   spec reports = reports_alone(before, trials)
   spec champion = before.learned(reports).champion
 
-  require before.generation < u32.max_value(), is_earned(before.champion)
+  require before.generation < u32.max_value(), is_earned(before.champion, 1)
 
-  claim is_earned(champion) and reaches(champion.score, before.champion.score)
+  claim is_earned(champion, 1) and reaches(champion.score, before.champion.score)
   claim every trial in 0..trials { reaches(champion.score, score_alone(before, trial)) }
 
   prove every trial in 0..trials {
