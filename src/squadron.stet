@@ -4,12 +4,14 @@ part squadron_proofs
 import ./design { lanes }
 import ./flight { Plane, Score }
 import ./flyer { Flyer, Stage, a_burst_keeps_its_course }
-import ./ranking { Report, is_report_of, report_of }
 import ./formation { Formation, all_after, all_staged }
 
 // This many formations fit in a core's fastest cache.
 const most_formations = 16
 const seats = most_formations * lanes
+
+// This leaves a number for every throw of every trial.
+const most_planes = 1 << 40
 
 // Between bursts of this many steps, planes that are down give up their seats to new ones.
 const burst_steps = 64
@@ -31,9 +33,9 @@ type Squadron {
   flying: Seats = 0,
 }
 
-// Makes the plane that has any trial number.
+// Makes the plane that has any number.
 pub trait Hangar {
-  plane(self, trial: Size) -> Plane
+  plane(self, number: Size) -> Plane
 
   // Fills a formation with the plane that has this number, and those after it.
   line_up(self, first: Size, edit formation: Formation)
@@ -43,19 +45,17 @@ pub trait Hangar {
 }
 
 // This is the score that `flight.fly` gives the plane.
-pub spec fn score_due<H: Hangar>(hangar: H, trial: Size) -> Score {
-  hangar.plane(trial).at_rest().score()
+pub spec fn score_due<H: Hangar>(hangar: H, number: Size) -> Score {
+  hangar.plane(number).at_rest().score()
 }
 
-// Flies the trials from `start` on, and fills in their reports. Planes are only made as there's
-// room for them.
-pub fn fly_all<H: Hangar>(hangar: H, start: Size, edit reports: [Report]) {
-  require start + reports.size <= 1 << 32
-  claim every i in 0..reports.size {
-    is_report_of(reports[i], start + i, score_due(hangar, start + i))
-  }
+// Flies the planes from number `start` on, and fills in their scores. Planes are only made as
+// there's room for them.
+pub fn fly_all<H: Hangar>(hangar: H, start: Size, edit scores: [Score]) {
+  require start + scores.size <= most_planes
+  claim every i in 0..scores.size { scores[i] == score_due(hangar, start + i) }
 
-  count = reports.size
+  count = scores.size
   if count == 0 { return }
 
   // Similar planes land together, so the squadron is sized to avoid a last wave of only a few.
@@ -64,7 +64,7 @@ pub fn fly_all<H: Hangar>(hangar: H, start: Size, edit reports: [Report]) {
   var squadron = Squadron.lined_up(hangar, start, launched), waiting = Formation.empty()
   while squadron.flying > 0 {
     invariant launched <= count and squadron.is_on_course(hangar, start, launched)
-    invariant squadron.accounts_for(hangar, start, reports, launched)
+    invariant squadron.accounts_for(hangar, start, scores, launched)
 
     stopped = squadron.fly_burst()
 
@@ -73,7 +73,7 @@ pub fn fly_all<H: Hangar>(hangar: H, start: Size, edit reports: [Report]) {
       var left = stopped[position]
       while left != 0 {
         invariant launched <= count and squadron.is_on_course(hangar, start, launched)
-        invariant squadron.accounts_for(hangar, start, reports, launched)
+        invariant squadron.accounts_for(hangar, start, scores, launched)
         invariant launched == count or holds_the_next(waiting, hangar, start, launched)
 
         lane = lanes - 1 - left.leading_zeros()
@@ -81,7 +81,7 @@ pub fn fly_all<H: Hangar>(hangar: H, start: Size, edit reports: [Report]) {
         seat = position * lanes + lane
         if seat >= squadron.flying { continue }
 
-        reports[squadron.numbers[seat]] = squadron.report(seat, hangar, start)
+        scores[squadron.numbers[seat]] = squadron.score(seat, hangar, start)
         if launched == count {
           squadron.remove(seat)
           continue
@@ -96,7 +96,7 @@ pub fn fly_all<H: Hangar>(hangar: H, start: Size, edit reports: [Report]) {
 }
 
 fn Squadron.lined_up<H: Hangar>(hangar: H, start: Size, count: Seats) -> Squadron {
-  require start <= 1 << 32
+  require start <= most_planes
   claim result.flying == count and result.is_on_course(hangar, start, count)
   claim every seat in 0..count { result.numbers[seat] == seat }
 
@@ -112,13 +112,12 @@ fn Squadron.lined_up<H: Hangar>(hangar: H, start: Size, count: Seats) -> Squadro
 }
 
 // A flight that's in doubt is flown again by the plain code.
-inline fn Squadron.report<H: Hangar>(self, seat: Seat, hangar: H, start: Size) -> Report {
+inline fn Squadron.score<H: Hangar>(self, seat: Seat, hangar: H, start: Size) -> Score {
   spec due = score_due(hangar, start + @numbers[seat])
-  require start + @numbers[seat] < 1 << 32
-  claim if @seated(seat).is_bound_for(due) { is_report_of(result, start + @numbers[seat], due) }
+  require start + @numbers[seat] < most_planes
+  claim if @seated(seat).is_bound_for(due) { result == due }
 
-  trial = u32(start + @numbers[seat])
-  report_of(trial, @flyer(seat).score() else flight.fly(hangar.plane(trial)).score)
+  @flyer(seat).score() else flight.fly(hangar.plane(start + @numbers[seat])).score
 }
 
 fn Squadron.in_use(self) -> Formations { @flying.ceil_div(lanes) }

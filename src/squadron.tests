@@ -5,18 +5,18 @@ type Shelf { planes: List<Plane> }
 
 // A formation's lanes past the last plane get it again.
 Shelf is Hangar {
-  fn plane(self, trial: Size) -> Plane { @planes[min(trial, @planes.size - 1)] }
+  fn plane(self, number: Size) -> Plane { @planes[min(number, @planes.size - 1)] }
 
   fn line_up(self, first: Size, edit formation: Formation) {
     for lane in 0..lanes { formation.put(lane, Flyer.new(@plane(first + lane))) }
   }
 }
 
+// No flight can get the score that they start with, so a plane that's left out is noticed.
 fn scores(planes: [Plane]) -> List<Score> {
-  var reports = List<Report>.filled(planes.size, u64.max_value())
-  fly_all(Shelf { planes: copy planes }, 0, edit reports)
-  for trial, report in reports { expect ranking.trial_of(report) == trial }
-  reports.map(report => ranking.score_of(report))
+  var flown = List<Score>.filled(planes.size, :landed(flight.impossible_distance))
+  fly_all(Shelf { planes: copy planes }, 0, edit flown)
+  flown
 }
 
 fn plain_scores(planes: [Plane]) -> List<Score> { planes.map(plane => flight.fly(plane).score) }

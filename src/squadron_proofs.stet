@@ -13,23 +13,22 @@ spec fn Squadron.only_changes(self, before: Squadron, seat: Seat) -> Bool {
 
 // Each plane in the air is one that's been launched, and is bound for the score that it's due.
 spec fn Squadron.is_on_course<H: Hangar>(self, hangar: H, start: Size, launched: Size) -> Bool {
-  start + launched <= 1 << 33 and every seat in 0..@flying {
+  start + launched <= 2 * most_planes and every seat in 0..@flying {
     @numbers[seat] < launched
       and @seated(seat).is_bound_for(score_due(hangar, start + @numbers[seat]))
   }
 }
 
-// Each plane that's been launched has its report, or is in the air.
+// Each plane that's been launched has its score, or is in the air.
 spec fn Squadron.accounts_for<H: Hangar>(
   self,
   hangar: H,
   start: Size,
-  reports: [Report],
+  scores: [Score],
   launched: Size,
 ) -> Bool {
-  launched <= reports.size and start + launched <= 1 << 32 and every i in 0..launched {
-    is_report_of(reports[i], start + i, score_due(hangar, start + i))
-      or any seat in 0..@flying { @numbers[seat] == i }
+  launched <= scores.size and start + launched <= most_planes and every i in 0..launched {
+    scores[i] == score_due(hangar, start + i) or any seat in 0..@flying { @numbers[seat] == i }
   }
 }
 
@@ -40,7 +39,7 @@ spec fn holds_the_next<H: Hangar>(
   start: Size,
   launched: Size,
 ) -> Bool {
-  start + launched <= 1 << 32
+  start + launched <= most_planes
     and (launched % lanes == 0 or every lane in 0..lanes {
       waiting.flyers()[lane]
         .is_bound_for(score_due(hangar, start + launched - launched % lanes + lane))

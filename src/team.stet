@@ -235,7 +235,9 @@ fn Crew.fly(self, start: Size, edit reports: [Report]) {
   require @generation < @recipe.generations, start + reports.size <= @recipe.trials
   claim are_due(reports, @recipe, @generation + 1, start)
 
-  squadron.fly_all(self, start, edit reports)
+  var scores = List<Score>.filled(reports.size, :blew_up)
+  squadron.fly_all(self, start, edit scores)
+  for i, score in scores { reports[i] = report_of(u32(start + i), score) }
 }
 
 fn Crew.learn(edit self, edit reports: [Report]) {
