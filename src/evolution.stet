@@ -2,7 +2,8 @@
 // toward those that flew best, and widens or narrows the search for each feature.
 import random
 import ./design { Design, Designs, Feature, ValueRows, Values, feature_count, lanes }
-import ./flight { Plane, Score }
+import ./flight { Score }
+import ./hand { Throws }
 import ./ranking { Report, score_of, trial_of }
 
 // A feature's spread starts at this share of its range, and never grows past it.
@@ -21,7 +22,7 @@ pub type Replica {
   pub readonly champion: Champion,
 }
 
-pub fn Replica.new(seed: u64) -> Replica {
+pub fn Replica.new(seed: u64, throws: Throws = 1) -> Replica {
   var rng = generator(seed, 0, 0), centre = [0.0; feature_count], spread = [0.0; feature_count]
   for i, feature in Feature.all {
     centre[i] = feature.low + rng.float() * (feature.high - feature.low)
@@ -29,7 +30,7 @@ pub fn Replica.new(seed: u64) -> Replica {
   }
 
   ancestor = Design.nearest(centre)
-  score = flight.fly(Plane.thrown(ancestor)).score
+  score = hand.mean(hand.throw_all(ancestor, throws))
   champion = Champion { design: ancestor, score, generation: 0 }
   Replica { seed, generation: 0, centre, spread, champion }
 }

@@ -47,7 +47,7 @@ Fly is cli.Cli { throws as "-n --throws" }
 
 fn breed(seed: u64, options: Breed) -> u8 {
   // What's shown and saved is the champion of this seed and these settings.
-  spec due = bred_alone(seed, options.trials, options.generations).champion
+  spec due = bred_alone(seed, options.trials, 1, options.generations).champion
   claim before display.portrait(champion, flown, _) {
     identical(champion, due) and flown.score == due.score
   }
@@ -84,11 +84,17 @@ fn evolve(recipe: Recipe, workers: Workers, is_saving: Bool) -> Pedigree {
   // The right side doesn't mention the workers, so their number can't matter.
   claim identical(
     result.champion,
-    bred_alone(recipe.seed, recipe.trials, recipe.generations).champion,
+    bred_alone(recipe.seed, recipe.trials, recipe.throws, recipe.generations).champion,
   )
   claim result.recipe == recipe and result.champion.generation <= recipe.generations
-  claim is_earned(result.champion, 1)
-  claim is_unbeaten(result.champion, recipe.seed, recipe.trials, u32(recipe.generations))
+  claim is_earned(result.champion, recipe.throws)
+  claim is_unbeaten(
+    result.champion,
+    recipe.seed,
+    recipe.trials,
+    recipe.throws,
+    u32(recipe.generations),
+  )
 
   start = Clock.monotonic()
   output.print("{display.heading(recipe)}\n", is_saving)
@@ -106,7 +112,12 @@ fn evolve(recipe: Recipe, workers: Workers, is_saving: Bool) -> Pedigree {
 
   seconds = (Clock.monotonic() - start).float_seconds()
   io.print_error("Bred by {copies.size.with_noun("worker", "workers")} in {seconds.to_fixed(2)} s")
-  proof team.the_champion_is_deserved(recipe.seed, recipe.trials, u32(recipe.generations))
+  proof team.the_champion_is_deserved(
+    recipe.seed,
+    recipe.trials,
+    recipe.throws,
+    u32(recipe.generations),
+  )
   Pedigree { recipe, champion: copies[0].champion }
 }
 

@@ -6,7 +6,7 @@
 // for everyone else's, and learns from them all.
 import cores
 import ./board { Board, Notices, Posting, Share, are_due }
-import ./design { lanes }
+import ./design { Lane, ThrowNumber, lanes }
 import ./evolution { Champion, Replica }
 import ./flight { Plane, Score }
 import ./formation { Formation }
@@ -15,9 +15,13 @@ import ./pedigree { Recipe }
 import ./ranking { Report, is_report_of, report_of }
 import ./squadron { Hangar }
 
-// The number of flights in each generation. A trial's number has to fit in a u32.
+// The number of designs in each generation. A trial's number has to fit in a u32.
 pub type Trials = Int where 1 <= it <= 4_294_967_295
 pub type Workers = Int where it >= 1
+
+// A thread holds the scores of at most this many flights. Smaller batches are slower, since seats
+// are left empty as the last planes of each one land.
+const batch_flights = 16_384
 
 // Waking a thread can take a tenth of a generation, so one that's waiting stays awake for a while.
 const most_patience = 1ms
@@ -31,7 +35,7 @@ type Crew { recipe: Recipe, generation: Size, workers: List<Replica> } where wor
   // Each copy is, to the last bit, the one that a single copy would be. So all of them agree, on
   // this thread and on every other.
   claim every replica in @workers {
-    identical(replica, bred_alone(@recipe.seed, @recipe.trials, @generation))
+    identical(replica, bred_alone(@recipe.seed, @recipe.trials, @recipe.throws, @generation))
   }
 
 // The crews as the search ends.
@@ -47,12 +51,22 @@ pub spec fn is_earned(champion: Champion, throws: Throws) -> Bool {
   champion.score == hand.score_due(champion.design, throws)
 }
 
-// Neither the ancestor nor any trial of these generations landed farther away, and if any of them
-// landed then so did the champion.
-pub spec fn is_unbeaten(champion: Champion, seed: u64, trials: Trials, generations: u32) -> Bool {
-  reaches(champion.score, Replica.new(seed).champion.score) and every finished in 0..generations {
+// Neither the ancestor nor any trial of these generations scored more, and if any of them landed
+// every throw then so did the champion.
+pub spec fn is_unbeaten(
+  champion: Champion,
+  seed: u64,
+  trials: Trials,
+  throws: Throws,
+  generations: u32,
+) -> Bool {
+  ancestor = Replica.new(seed, throws).champion.design
+  reaches(champion.score, hand.score_due(ancestor, throws)) and every finished in 0..generations {
     every trial in 0..trials {
-      reaches(champion.score, score_alone(bred_alone(seed, trials, finished), trial))
+      reaches(
+        champion.score,
+        score_alone(bred_alone(seed, trials, throws, finished), trial, throws),
+      )
     }
   }
 }
@@ -61,55 +75,55 @@ spec fn reaches(ours: Score, theirs: Score) -> Bool {
   if theirs is :landed(distance) { ours is :landed(farthest) and farthest >= distance }
 }
 
-pub proof fn the_champion_is_deserved(seed: u64, trials: Trials, generations: u32) {
-  spec bred = bred_alone(seed, trials, generations)
+pub proof fn the_champion_is_deserved(seed: u64, trials: Trials, throws: Throws, generations: u32) {
+  spec bred = bred_alone(seed, trials, throws, generations)
 
   decreases generations
 
   claim bred.champion.generation <= generations
-  claim is_earned(bred.champion, 1)
-  claim is_unbeaten(bred.champion, seed, trials, generations)
+  claim is_earned(bred.champion, throws)
+  claim is_unbeaten(bred.champion, seed, trials, throws, generations)
 
   if generations > 0 {
-    the_champion_is_deserved(seed, trials, generations - 1)
-    a_generation_is_judged_fairly(bred_alone(seed, trials, generations - 1), trials)
+    the_champion_is_deserved(seed, trials, throws, generations - 1)
+    a_generation_is_judged_fairly(bred_alone(seed, trials, throws, generations - 1), trials, throws)
   }
 }
 
-proof fn a_generation_is_judged_fairly(before: Replica, trials: Trials) {
-  spec reports = reports_alone(before, trials)
+proof fn a_generation_is_judged_fairly(before: Replica, trials: Trials, throws: Throws) {
+  spec reports = reports_alone(before, trials, throws)
   spec champion = before.learned(reports).champion
 
-  require before.generation < u32.max_value(), is_earned(before.champion, 1)
+  require before.generation < u32.max_value(), is_earned(before.champion, throws)
 
-  claim is_earned(champion, 1) and reaches(champion.score, before.champion.score)
-  claim every trial in 0..trials { reaches(champion.score, score_alone(before, trial)) }
+  claim is_earned(champion, throws) and reaches(champion.score, before.champion.score)
+  claim every trial in 0..trials { reaches(champion.score, score_alone(before, trial, throws)) }
 
   prove every trial in 0..trials {
-    is_report_of(reports[trial], trial, score_alone(before, trial))
+    is_report_of(reports[trial], trial, score_alone(before, trial, throws))
   }
 }
 
-// This is the search with no workers and no vectors: one copy, which flies every trial in turn.
-pub spec fn bred_alone(seed: u64, trials: Trials, generations: Int) -> Replica {
+// This is the search with no workers and no vectors: one copy, which flies every throw in turn.
+pub spec fn bred_alone(seed: u64, trials: Trials, throws: Throws, generations: Int) -> Replica {
   require generations <= u32.max_value()
   claim result.generation == max(generations, 0)
 
-  if generations <= 0 { return Replica.new(seed) }
-  before = bred_alone(seed, trials, generations - 1)
-  before.learned(reports_alone(before, trials))
+  if generations <= 0 { return Replica.new(seed, throws) }
+  before = bred_alone(seed, trials, throws, generations - 1)
+  before.learned(reports_alone(before, trials, throws))
 }
 
-pub spec fn reports_alone(replica: Replica, trials: Trials) -> [Report] {
-  range_list(0, trials).map(trial => report_alone(replica, trial))
+pub spec fn reports_alone(replica: Replica, trials: Trials, throws: Throws) -> [Report] {
+  range_list(0, trials).map(trial => report_alone(replica, trial, throws))
 }
 
-pub spec fn report_alone(replica: Replica, trial: Size) -> Report {
-  report_of(u32(trial), score_alone(replica, trial))
+pub spec fn report_alone(replica: Replica, trial: Size, throws: Throws) -> Report {
+  report_of(u32(trial), score_alone(replica, trial, throws))
 }
 
-spec fn score_alone(replica: Replica, trial: Size) -> Score {
-  Plane.thrown(replica.trial_design(trial)).at_rest().score()
+spec fn score_alone(replica: Replica, trial: Size, throws: Throws) -> Score {
+  hand.score_due(replica.trial_design(trial), throws)
 }
 
 // The first generation is number 1.
@@ -117,7 +131,8 @@ pub spec fn report_due(recipe: Recipe, generation: Int, trial: Int) -> Report {
   opaque
 
   if not (1 <= generation <= recipe.generations and 0 <= trial < recipe.trials) { return 0 }
-  report_alone(bred_alone(recipe.seed, recipe.trials, generation - 1), trial)
+  before = bred_alone(recipe.seed, recipe.trials, recipe.throws, generation - 1)
+  report_alone(before, trial, recipe.throws)
 }
 
 // Returns each worker's copy as the search ends. One worker shows its own to `watch`, at the start
@@ -129,7 +144,7 @@ pub fn breed(
   watch: concurrent fn(Replica),
 ) -> List<Replica> {
   claim every replica in result {
-    identical(replica, bred_alone(recipe.seed, recipe.trials, recipe.generations))
+    identical(replica, bred_alone(recipe.seed, recipe.trials, recipe.throws, recipe.generations))
   }
 
   hired = min(workers, recipe.trials)
@@ -218,26 +233,69 @@ fn next_patience(patience: Duration, waited: Duration) -> Duration {
 }
 
 fn Crew.new(recipe: Recipe, size: Size) -> Crew {
-  Crew { recipe, generation: 0, workers: List.filled(size, Replica.new(recipe.seed)) }
-}
-
-// The workers take turns to make a formation of planes, which all fly in one squadron.
-Crew is Hangar {
-  fn plane(self, trial: Size) -> Plane { Plane.thrown(@workers[0].trial_design(trial)) }
-
-  fn line_up(self, first: Size, edit formation: Formation) {
-    formation.line_up(@workers[first / lanes % @workers.size].trial_designs(first))
+  Crew {
+    recipe,
+    generation: 0,
+    workers: List.filled(size, Replica.new(recipe.seed, recipe.throws)),
   }
 }
 
-// Fills in the reports of the trials from `start` on.
-fn Crew.fly(self, start: Size, edit reports: [Report]) {
+// The workers take turns to make a formation of planes, which all fly in one squadron. Planes are
+// numbered through the first trial's throws, then the second's, and so on.
+Crew is Hangar {
+  fn plane(self, number: Size) -> Plane {
+    Plane.thrown(@workers[0].trial_design(number / @recipe.throws).slipped(number % @recipe.throws))
+  }
+
+  fn line_up(self, first: Size, edit formation: Formation) {
+    exact = @workers[first / lanes % @workers.size].trial_designs(first / @recipe.throws)
+    if @recipe.throws == 1 { return formation.line_up(exact) }
+    (sources, throws) = lane_throws(first, @recipe.throws)
+    formation.line_up(exact.slipped(sources, throws))
+  }
+}
+
+// For the planes from number `first` on, returns how many trials each is past the first one's, and
+// which throw it is.
+fn lane_throws(first: Size, throws: Throws) -> ([Lane; lanes], [ThrowNumber; lanes]) {
+  claim every lane in 0..lanes {
+    first / throws + result.0[lane] == (first + lane) / throws
+      and result.1[lane] == (first + lane) % throws
+  }
+
+  var sources: [Lane; lanes] = [0; lanes], numbers: [ThrowNumber; lanes] = [0; lanes]
+  for lane in 0..lanes {
+    sources[lane] = (first + lane) / throws - first / throws
+    numbers[lane] = (first + lane) % throws
+  }
+
+  (sources, numbers)
+}
+
+// Fills in the reports of the trials from `start` on, a batch at a time.
+fn Crew.fly(self, start: Size, edit reports: [Report], most_flights: Size = batch_flights) {
+  require @generation < @recipe.generations, start + reports.size <= @recipe.trials
+  require most_flights >= @recipe.throws
+  claim are_due(reports, @recipe, @generation + 1, start)
+
+  var done: Size = 0
+  while done < reports.size {
+    end = min(done + most_flights / @recipe.throws, reports.size)
+    @fly_batch(start + done, edit reports[done..end])
+    done = end
+  }
+}
+
+fn Crew.fly_batch(self, start: Size, edit reports: [Report]) {
   require @generation < @recipe.generations, start + reports.size <= @recipe.trials
   claim are_due(reports, @recipe, @generation + 1, start)
 
-  var scores = List<Score>.filled(reports.size, :blew_up)
-  squadron.fly_all(self, start, edit scores)
-  for i, score in scores { reports[i] = report_of(u32(start + i), score) }
+  throws = @recipe.throws
+  var scores = List<Score>.filled(reports.size * throws, :blew_up)
+  squadron.fly_all(self, start * throws, edit scores)
+  for i in 0..reports.size {
+    reports[i] = report_of(u32(start + i), hand.mean(scores[i * throws..(i + 1) * throws]))
+  }
 }
 
 fn Crew.learn(edit self, edit reports: [Report]) {
@@ -245,7 +303,7 @@ fn Crew.learn(edit self, edit reports: [Report]) {
   proved require reports.size == @recipe.trials and are_due(reports, @recipe, @generation + 1, 0)
 
   spec before = @workers[0]
-  prove reports == reports_alone(before, @recipe.trials)
+  prove reports == reports_alone(before, @recipe.trials, @recipe.throws)
   ranking.rank_in_place(edit reports)
   @workers = @workers.map(replica => replica.learned_from_ranking(reports))
   @generation += 1

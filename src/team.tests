@@ -1,16 +1,25 @@
 import tasks
+import ./design { Design }
 
 type Few = u8 where 1 <= it <= 12
 
 // The plain version has one copy of the design, and flies one plane at a time.
-fn plain_generation(replica: Replica, trials: Size) -> Replica {
-  var reports = List<Report>()
-  for trial in 0..trials {
-    score = flight.fly(Plane.thrown(replica.trial_design(trial))).score
-    reports.push(report_of(u32(trial), score))
+fn plain_generation(replica: Replica, trials: Size, throws: Throws = 1) -> Replica {
+  replica.learned(List.filled_by(trials, trial => plain_report(replica, trial, throws)))
+}
+
+fn plain_report(replica: Replica, trial: Size, throws: Throws) -> Report {
+  report_of(u32(trial), plain_score(replica.trial_design(trial), throws))
+}
+
+fn plain_score(design: Design, throws: Throws) -> Score {
+  var total = 0
+  for k in 0..throws {
+    :landed(millimetres) = flight.fly(Plane.thrown(design.slipped(k))).score else return :blew_up
+    total += millimetres
   }
 
-  replica.learned(reports)
+  :landed(total.floor_div(throws))
 }
 
 fn expect_plain_copies(copies: [Replica], plain: Replica) {
@@ -43,6 +52,39 @@ test "shares of every size keep up with the plain version" {
     breed(Recipe { seed: 7, generations: 2, trials: u32(trials) }, workers, core_count, _ => {})
   expect copies.size == workers
   expect_plain_copies(copies, plain_generation(plain_generation(start, trials), trials))
+}
+
+// A trial's throws may share a formation with others', fill one exactly, or spill over several.
+test "with several throws, every worker keeps up with the plain version" {
+  set_time_limit(120s)
+  (trials, throws, workers, core_count) =
+    each((19, 2, 1, 1), (11, 3, 4, 2), (5, 16, 5, 3), (18, 17, 2, 1), (2, 256, 2, 2))
+  start = Replica.new(7, throws)
+  expect start.champion.score == plain_score(start.champion.design, throws)
+  copies = breed(Recipe { seed: 7, generations: 2, trials, throws }, workers, core_count, _ => {})
+  expect copies.size == workers
+  plain = plain_generation(plain_generation(start, trials, throws), trials, throws)
+  expect_plain_copies(copies, plain)
+}
+
+test "a share has the plain reports, however it's cut into batches" (
+  seed: u64,
+  start: u16,
+  throws: Few,
+  spare: Few,
+) {
+  crew = Crew.new(Recipe { seed, generations: 1, trials: 100_000, throws: Int(throws) }, 2)
+  var reports = List<Report>.filled(5, 0)
+  crew.fly(start, edit reports, Int(throws) + spare - 1)
+  expect reports == List.filled_by(5, i => plain_report(crew.workers[0], start + i, Int(throws)))
+}
+
+test "the very last trial gets its own throws" {
+  (trials, throws) = (4_294_967_295, each(1, 255, 256))
+  crew = Crew.new(Recipe { seed: 1, generations: 1, trials, throws }, 1)
+  var reports: List<Report> = [0]
+  crew.fly(trials - 1, edit reports)
+  expect reports == [plain_report(crew.workers[0], trials - 1, throws)]
 }
 
 test "the champion flies its score again, and no trial went farther" (seed: u64, trials: Few) {
