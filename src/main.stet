@@ -1,4 +1,4 @@
-// aeroplane breed SEED [--save FILE]
+// aeroplane breed SEED [--throws N] [--save FILE]
 // aeroplane fly FILE [--throws N]
 //
 // It exits with 1 if a saved champion doesn't fly its recorded score, with 2 for a bad command line
@@ -25,9 +25,10 @@ type Command =
 
 data Breed {
   generations: Generations = 200,  // how many generations to breed
-  trials: Trials = 512,            // how many planes fly in each generation
-  workers: Workers?,               // how many workers share the flights, if not one for each core
-  save: cli.File?,                 // where to save the champion
+  trials: Trials = 512,  // how many planes fly in each generation
+  throws: Throws = 1,  // score each plane by the mean of this many throws, with a hand's slips
+  workers: Workers?,  // how many workers share the flights, if not one for each core
+  save: cli.File?,  // where to save the champion
 }
 
 data Fly {
@@ -39,6 +40,7 @@ Command is cli.Cli
 Breed is cli.Cli {
   generations as "-g --generations"
   trials as "-t --trials"
+  throws as "-n --throws"
   workers as "-w --workers"
   save as "-s --save"
 }
@@ -47,15 +49,22 @@ Fly is cli.Cli { throws as "-n --throws" }
 
 fn breed(seed: u64, options: Breed) -> u8 {
   // What's shown and saved is the champion of this seed and these settings.
-  spec due = bred_alone(seed, options.trials, 1, options.generations).champion
-  claim before display.portrait(champion, flown, _) {
-    identical(champion, due) and flown.score == due.score
+  spec due = bred_alone(seed, options.trials, options.throws, options.generations).champion
+  claim before display.portrait(champion, flown, scores) {
+    identical(champion, due)
+      and flown.score == Plane.thrown(due.design).at_rest().score()
+      and scores == hand.throws_due(due.design, options.throws)
+      and hand.mean_due(scores) == due.score
   }
 
   claim before Pedigree.to_json(pedigree) {
     identical(pedigree.champion, due)
-      and pedigree.recipe
-        == Recipe { seed, generations: options.generations, trials: options.trials }
+      and pedigree.recipe == Recipe {
+        seed,
+        generations: options.generations,
+        trials: options.trials,
+        throws: options.throws,
+      }
   }
 
   // A save that was asked for is made, or its failure is reported. No print can come before it,
@@ -63,12 +72,22 @@ fn breed(seed: u64, options: Breed) -> u8 {
   claim if options.save is not none and result != 3 { io.save_or_print returned _ }
   claim before Console.print(_) { options.save is none or io.save_or_print called }
 
-  recipe = Recipe { seed, generations: options.generations, trials: options.trials }
+  recipe = Recipe {
+    seed,
+    generations: options.generations,
+    trials: options.trials,
+    throws: options.throws,
+  }
+
   is_saving = options.save is not none
   pedigree = evolve(recipe, options.workers else cores.count(), is_saving)
   flown = flight.fly(Plane.thrown(pedigree.champion.design))
-  if flown.score != pedigree.champion.score { panic("the champion didn't fly its score again") }
-  output.print("\n{display.portrait(pedigree.champion, flown, [flown.score])}", is_saving)
+  scores = hand.throw_all(pedigree.champion.design, recipe.throws)
+  if hand.mean(scores) != pedigree.champion.score {
+    panic("the champion didn't fly its score again")
+  }
+
+  output.print("\n{display.portrait(pedigree.champion, flown, scores)}", is_saving)
   if options.save is some(file) {
     io.save_or_print(file.path(), add => add(pedigree.to_json())) catch e {
       return report_error(3, "the champion wasn't saved: {e}")

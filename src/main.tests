@@ -46,9 +46,9 @@ test "a count that's out of range is told the range that's really accepted" (bey
   })
 }
 
-test "a saved champion flies its recorded score" (seed: u64) with scenarios {
+test "a saved champion flies its recorded score" (seed: u64, more: u8) with scenarios {
   with_tool(() => {
-    bred = run_command("breed {seed} -g 2 -t 5 --save champion")
+    bred = run_command("breed {seed} -g 2 -t 5 -n {1 + more % 4} --save champion")
     flown = run_command("fly champion")
     portrait = bred.stdout.cut_text("Champion").1 else panic("no champion was printed")
     expect flown.exit_code == 0
@@ -225,5 +225,57 @@ test "a file whose throws are out of range is a bad file" with scenarios {
     refusal = run_command("fly bad -n 16")
     expect refusal.exit_code == 2 and refusal.stdout == ""
     expect refusal.stderr.contains("isn't a saved champion") and refusal.stderr.contains("1 to 256")
+  })
+}
+
+// These are promises too, like seed_7_output.
+const four_throws_output: [u8] = embed "../test/seed-7-throws-4.out"
+const seventeen_throws_output: [u8] = embed "../test/seed-2-throws-17.out"
+
+test "a champion of several throws is bred, saved and flown again" with scenarios {
+  with_tool(() => {
+    bred = run_command("breed 7 -g 3 -t 8 --throws 4 -w {each(1, 3)} -s hand")
+    expect bred.exit_code == 0 and bred.stdout.bytes == four_throws_output
+    saved = read_file("hand") else panic("it wasn't saved")
+    expect saved.contains(`"throws": 4,`) and saved.contains(`"distance_mm": 27598,`)
+
+    portrait = bred.stdout.cut_text("Champion").1 else panic("no champion was printed")
+    stdout = "Seed 7: 3 generations of 8 trials, 4 throws each\n\nChampion{portrait}"
+      + "That matches its recorded score.\n"
+    expect run_command("fly hand") == CommandResult { exit_code: 0, stdout }
+    expect run_command("fly hand --throws 256") == CommandResult {
+      exit_code: 0,
+      stdout: "{stdout}\nOver 256 throws it averaged 26.902 m, from 21.206 m to 31.064 m.\n",
+    }
+  })
+}
+
+test "throws that don't fill whole vectors breed the champion that they should" with scenarios {
+  set_time_limit(120s)
+  with_tool(() => {
+    bred = run_command("breed 2 -g 12 -t 37 -n 17 -w 5")
+    expect bred.exit_code == 0 and bred.stdout.bytes == seventeen_throws_output
+  })
+}
+
+test "breeding with one throw is breeding without the option" with scenarios {
+  with_tool(() => {
+    one = run_command("breed 7 -g 3 -t 8 -n 1 -s one")
+    expect one.exit_code == 0 and one.stdout.contains("Champion 3d29f77febc0072b,")
+    expect one.stdout == run_command("breed 7 -g 3 -t 8 -s plain").stdout
+    expect read_file("one") == read_file("plain")
+  })
+}
+
+test "throws go from 1 to 256" with scenarios {
+  with_tool(() => {
+    write_file("old", old_file)
+    for command in ["breed 7", "fly old"] {
+      for count in ["0", "257", "-1", "1.5", "x"] {
+        refusal = run_command("{command} --throws {count}")
+        expect refusal.exit_code == 2 and refusal.stdout == ""
+        expect refusal.stderr.contains(if count.to_int() is none { "--throws" } else { "1 to 256" })
+      }
+    }
   })
 }
