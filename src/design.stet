@@ -162,17 +162,15 @@ pub inline fn Designs.get(self, lane: Lane) -> Design {
 }
 
 // Fills each lane with the design from its source lane, as it is in its throw.
-pub simd fn Designs.slipped(self, sources: [Lane; lanes], throws: [ThrowNumber; lanes]) -> Designs {
+pub fn Designs.slipped(self, sources: [Lane; lanes], throws: [ThrowNumber; lanes]) -> Designs {
   claim every lane in 0..lanes {
     identical(result.get(lane), @get(sources[lane]).slipped(throws[lane]))
   }
 
   var rows = [[0.0; lanes]; feature_count]
-  for i in 0..feature_count {
-    feature = Feature.all[i]
-    for lane in 0..lanes {
-      rows[i][lane] = feature.slipped(@rows[i][sources[lane]], throws[lane])
-    }
+  for lane in 0..lanes {
+    slipped = @get(sources[lane]).slipped(throws[lane])
+    for i in 0..feature_count { rows[i][lane] = slipped.values[i] }
   }
 
   Designs { rows }

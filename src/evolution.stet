@@ -23,6 +23,9 @@ pub type Replica {
 }
 
 pub fn Replica.new(seed: u64, throws: Throws = 1) -> Replica {
+  claim result.generation == 0 and result.champion.generation == 0
+  claim result.champion.score == hand.score_due(result.champion.design, throws)
+
   var rng = generator(seed, 0, 0), centre = [0.0; feature_count], spread = [0.0; feature_count]
   for i, feature in Feature.all {
     centre[i] = feature.low + rng.float() * (feature.high - feature.low)

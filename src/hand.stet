@@ -7,6 +7,16 @@ pub type Throws = Int where 1 <= it <= most_throws
 
 // This is what a design scores: the mean of its throws, each counted once.
 pub spec fn score_due(design: Design, throws: Throws) -> Score {
+  opaque
+
+  claim is_possible(result) by {
+    a_mean_is_among_its_throws(
+      throws_due(design, throws),
+      1 - impossible_distance,
+      impossible_distance - 1,
+    )
+  }
+
   mean_due(throws_due(design, throws))
 }
 
@@ -15,6 +25,10 @@ pub spec fn throws_due(design: Design, throws: Throws) -> [Score] {
 }
 
 pub spec fn throw_due(design: Design, throw: ThrowNumber) -> Score {
+  opaque
+
+  claim is_possible(result)
+
   Plane.thrown(design.slipped(throw)).at_rest().score()
 }
 
@@ -29,6 +43,20 @@ spec fn distance_of(score: Score) -> Int {
   if score is :landed(millimetres) { millimetres } else { 0 }
 }
 
+// A score never boasts of more than the longest throw, or admits to less than the shortest.
+pub proof fn a_mean_is_among_its_throws(scores: [Score], shortest: Int, longest: Int) {
+  require scores.size >= 1
+  require every score in scores {
+    if score is :landed(flown) { shortest <= flown <= longest }
+  }
+
+  claim if mean_due(scores) is :landed(average) { shortest <= average <= longest }
+
+  if mean_due(scores) is :landed(_) {
+    sum_bounds(scores, score => distance_of(score), shortest, longest)
+  }
+}
+
 // Returns the score of each throw, flying one at a time.
 pub fn throw_all(design: Design, throws: Throws) -> List<Score> {
   claim result == throws_due(design, throws)
@@ -38,16 +66,27 @@ pub fn throw_all(design: Design, throws: Throws) -> List<Score> {
 
 // Rounds down, even behind the thrower. One throw that blew up spoils them all.
 pub fn mean(scores: [Score]) -> Score {
-  require scores.size >= 1
+  require 1 <= scores.size <= most_throws, scores.all(score => is_possible(score))
+  claim never panics
   claim result == mean_due(scores)
 
   var total = 0
-  for score in scores {
+  for i, score in scores {
+    invariant total.abs() <= i * impossible_distance
+
     :landed(millimetres) = score else return :blew_up
     total += millimetres
   }
 
   :landed(total.floor_div(scores.size))
+}
+
+fn is_possible(score: Score) -> Bool {
+  if score is :landed(millimetres) {
+    -impossible_distance < millimetres < impossible_distance
+  } else {
+    true
+  }
 }
 
 // A flight with one feature moved to this value.

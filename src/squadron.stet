@@ -39,6 +39,7 @@ pub trait Hangar {
 
   // Fills a formation with the plane that has this number, and those after it.
   line_up(self, first: Size, edit formation: Formation)
+    require first <= 2 * most_planes
     claim every lane in 0..lanes {
       identical(formation.flyers()[lane], Flyer.new(@plane(first + lane)))
     }

@@ -294,8 +294,29 @@ fn Crew.fly_batch(self, start: Size, edit reports: [Report]) {
   var scores = List<Score>.filled(reports.size * throws, :blew_up)
   squadron.fly_all(self, start * throws, edit scores)
   for i in 0..reports.size {
-    reports[i] = report_of(u32(start + i), hand.mean(scores[i * throws..(i + 1) * throws]))
+    invariant every k in 0..i {
+      reports[k] == report_due(@recipe, @generation + 1, start + k)
+    }
+
+    own = scores[i * throws..(i + 1) * throws]
+    spec design = @workers[0].trial_design(start + i)
+    prove every k in 0..throws { own[k] == hand.throw_due(design, k) } by {
+      numbers_name_throws(start + i, k, throws)
+      prove own[k] == squadron.score_due(self, (start + i) * throws + k)
+    }
+
+    prove own == hand.throws_due(design, throws)
+    score = hand.mean(own)
+    prove score == hand.score_due(design, throws)
+    reports[i] = report_of(u32(start + i), score)
+    prove reports[i] == report_due(@recipe, @generation + 1, start + i)
   }
+}
+
+proof fn numbers_name_throws(trial: Int, throw: Int, throws: Throws) {
+  require trial >= 0, 0 <= throw < throws
+
+  claim (trial * throws + throw) / throws == trial and (trial * throws + throw) % throws == throw
 }
 
 fn Crew.learn(edit self, edit reports: [Report]) {
