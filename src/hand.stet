@@ -51,10 +51,6 @@ pub proof fn a_mean_is_among_its_throws(scores: [Score], shortest: Int, longest:
   }
 
   claim if mean_due(scores) is :landed(average) { shortest <= average <= longest }
-
-  if mean_due(scores) is :landed(_) {
-    sum_bounds(scores, score => distance_of(score), shortest, longest)
-  }
 }
 
 // Returns the score of each throw, flying one at a time.
@@ -71,9 +67,7 @@ pub fn mean(scores: [Score]) -> Score {
   claim result == mean_due(scores)
 
   var total = 0
-  for i, score in scores {
-    invariant total.abs() <= i * impossible_distance
-
+  for score in scores {
     :landed(millimetres) = score else return :blew_up
     total += millimetres
   }

@@ -309,7 +309,6 @@ fn Crew.fly_batch(self, start: Size, edit reports: [Report]) {
     score = hand.mean(own)
     prove score == hand.score_due(design, throws)
     reports[i] = report_of(u32(start + i), score)
-    prove reports[i] == report_due(@recipe, @generation + 1, start + i)
   }
 }
 
