@@ -7,7 +7,8 @@ None.
 1. My friend gets my champion, to the last bit, from my seed and settings, throws included, with any
    number of workers. That includes later versions, so the physics, the slips, the search and the
    order of their arithmetic are fixed. Breeding with one throw gives the champions, output, files
-   and speed that it did before there were throws.
+   and speed that it did before there were throws. If my time ran out, the settings are those in my
+   file, whose generations are the ones that were finished.
 2. The workers' copies of the design agree after every generation.
 3. Who finishes first never changes the ranking, even when scores tie or flights blow up.
 4. A flight that blew up never beats one that landed. A design has blown up if any of its throws did.
@@ -16,6 +17,10 @@ None.
    scored more, and it didn't get there on energy that the simulation's errors made up.
 7. A hundred thousand flights take seconds, and more cores shorten the wait. A flight costs about the
    same with any number of throws, and memory doesn't grow with trials times throws.
+8. A run never stops for time before its limit, and ends soon after it. Every worker stops after the
+   same whole generation, and the first is always finished.
+9. A run that finishes all its generations gives the same output and file with a time limit as
+   without, and runs without a limit are as fast as they were before there were limits.
 
 ## Other rules
 - Distance is the contest. A design's score, the ancestor's too, is the mean of its 1 to 256 throws
@@ -34,8 +39,12 @@ None.
 - Trials and workers aren't limited to what the computer can bear.
 - There are never more workers than trials. If there are more workers than cores, they take turns
   on the cores' threads, and each still has its own copy.
-- Standard output never depends on the workers or the clock. Their number and the time taken go to
-  standard error.
+- The first worker that's ready for a generation starts it for everyone, unless the time limit has
+  been reached. A generation that has started is finished.
+- When time runs out after N generations, the champion and its file are those of `--generations N`,
+  and `fly` shows N. `breed`'s heading comes first, so it has the number that was asked for.
+- Standard output only depends on the workers or the clock through the number of generations that
+  fit in a time limit. The number of workers and the time taken go to standard error.
 - The champion is printed before it's saved, so a failed save still shows it.
 - Lost output doesn't stop a save. If the output's reader leaves, as `head` does, `breed --save`
   finishes, saves and exits with 141, while a plain `breed` exits with 141 at its next line. Output
