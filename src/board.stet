@@ -1,4 +1,4 @@
-// The one thing that the workers' threads share. It deals out trial numbers, and collects reports.
+// The workers' threads share this board. It deals out trial numbers, and collects reports.
 //
 // Cores differ in speed, as when some are built for efficiency or are busy with other programs, and
 // a generation lasts as long as its slowest share. So a thread that has been reporting sooner gets

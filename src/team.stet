@@ -14,6 +14,7 @@ import ./hand { Throws }
 import ./pedigree { Recipe }
 import ./ranking { Report, is_report_of, report_of }
 import ./squadron { Hangar }
+import ./timer { Starts, Timer }
 
 // The number of designs in each generation. A trial's number has to fit in a u32.
 pub type Trials = Int where 1 <= it <= 4_294_967_295
@@ -136,12 +137,14 @@ pub spec fn report_due(recipe: Recipe, generation: Int, trial: Int) -> Report {
 }
 
 // Returns each worker's copy as the search ends. One worker shows its own to `watch`, at the start
-// and as each generation ends. A worker that would have no trial to fly isn't started.
+// and as each generation ends. A worker that would have no trial to fly isn't started. Once the
+// deadline has passed, no generation starts but the first.
 pub fn breed(
   recipe: Recipe,
   workers: Workers,
   core_count: Workers,
   watch: concurrent fn(Replica),
+  deadline: MonotonicTime? = none,
 ) -> List<Replica> {
   claim every replica in result {
     identical(replica, bred_alone(recipe.seed, recipe.trials, recipe.throws, recipe.generations))
@@ -149,7 +152,8 @@ pub fn breed(
 
   hired = min(workers, recipe.trials)
   threads = min(hired, core_count)
-  crews = with Notices = Board.new(recipe, threads, Clock.monotonic()), Finish = Finishers {} {
+  notices = Board.new(recipe, threads, Clock.monotonic())
+  crews = with Notices = take notices, Starts = Timer.new(deadline), Finish = Finishers {} {
     cores.each(threads, thread => {
       var crew = Crew.new(recipe, (hired - thread).ceil_div(threads))
       if thread == 0 { watch(crew.workers[0]) }
@@ -157,7 +161,8 @@ pub fn breed(
       // This holds our share's, and then everyone's.
       var reports = List<Report>.filled(recipe.trials, 0)
       var patience = most_patience
-      while crew.generation < recipe.generations {
+      while crew.generation < recipe.generations
+          and Starts.may_start(crew.generation + 1, Clock.monotonic()) {
         share = Notices.share(thread)
         started = Clock.monotonic()
         crew.fly(share.start, edit reports[..share.size])
@@ -180,9 +185,13 @@ pub fn breed(
     Finish.all()
   }
 
+  finished = crews[0].generation
+  is_out_of_time = finished >= 1 and timer.has_passed(deadline, Clock.monotonic())
+  if finished < recipe.generations and not is_out_of_time { panic("the search stopped too soon") }
+
   var copies = List<Replica>()
   for crew in crews {
-    if crew.recipe != recipe or crew.generation != recipe.generations {
+    if crew.recipe != recipe or crew.generation != finished {
       panic("a crew finished another search")
     }
 

@@ -1,3 +1,4 @@
+import sim
 import tasks
 import ./design { Design }
 
@@ -134,6 +135,40 @@ test "in any order, each thread gets all of each generation's reports" {
         }
       })
     }
+  })
+}
+
+fn plain_search(recipe: Recipe, generations: Size) -> Replica {
+  var plain = Replica.new(recipe.seed, recipe.throws)
+  for _ in 0..generations {
+    plain = plain_generation(plain, recipe.trials, recipe.throws)
+  }
+
+  plain
+}
+
+// Flying takes no time in a test, so this makes each generation last a second.
+fn take_a_second(replica: Replica) {
+  if replica.generation > 0 { _ = tasks.sleep(1s) }
+}
+
+test "a search ends with the generation in which its time ran out" {
+  (limit, finished) = each((0ms, 1), (900ms, 1), (1100ms, 2), (2900ms, 3), (3100ms, 4), (1h, 4))
+  recipe = Recipe { seed: 3, generations: 4, trials: 4, throws: 2 }
+  copies = breed(recipe, 2, 1, take_a_second, Clock.monotonic() + limit)
+  expect copies.size == 2
+  expect_plain_copies(copies, plain_search(recipe, finished))
+}
+
+// One thread is ready for generation 2 at once, and another only after the deadline.
+test "in any order, a late thread flies the generation that another started in time" {
+  recipe = Recipe { seed: 3, generations: 9, trials: 4 }
+  plain = plain_search(recipe, 2)
+  simulate(only: [], () => {
+    sim.set_max_delay(10ms)
+    copies = breed(recipe, 4, 3, take_a_second, Clock.monotonic() + 500ms)
+    expect copies.size == 4
+    expect_plain_copies(copies, plain)
   })
 }
 
