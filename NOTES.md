@@ -43,6 +43,7 @@ None.
   been reached. A generation that has started is finished.
 - When time runs out after N generations, the champion and its file are those of `--generations N`,
   and `fly` shows N. `breed`'s heading comes first, so it has the number that was asked for.
+- The count in "Time ran out" has commas, as the heading's does: "after 1,234 generations".
 - Standard output only depends on the workers or the clock through the number of generations that
   fit in a time limit. The number of workers and the time taken go to standard error.
 - The champion is printed before it's saved, so a failed save still shows it.

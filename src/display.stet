@@ -1,5 +1,5 @@
 // The words that the command prints. None of them depend on the number of workers or the time
-// taken, so two friends can compare their whole output.
+// taken, unless time runs out, so two friends can compare their whole output.
 import codec
 import sha256
 import ./design { Design, Feature }
@@ -35,6 +35,10 @@ pub fn is_milestone(generation: Size) -> Bool {
 pub fn progress(generation: Size, best: Score) -> Text {
   label = if generation == 0 { "ancestor" } else { "generation {generation}" }
   "  {label.pad_end(17)} {distance(best).pad_start(9)}"
+}
+
+pub fn time_ran_out(finished: Size) -> Text {
+  "Time ran out after {finished.with_noun("generation", "generations")}."
 }
 
 // Returns a short hash of every bit of a design, since the table of features is rounded.

@@ -27,3 +27,5 @@ test "throws and mistakes that blew up say so" {
   expect advice(Mistake { feature: :keel_depth, value: 8.4, score: :blew_up })
     == "Take most care with the keel depth: at 8.40 mm it flies no distance (it blew up)."
 }
+
+expect time_ran_out(1234) == "Time ran out after 1,234 generations."

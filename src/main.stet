@@ -1,4 +1,4 @@
-// aeroplane breed SEED [--throws N] [--save FILE]
+// aeroplane breed SEED [--throws N] [--time-limit SECONDS] [--save FILE]
 // aeroplane fly FILE [--throws N]
 //
 // It exits with 1 if a saved champion doesn't fly its recorded score, with 2 for a bad command line
@@ -18,6 +18,8 @@ import ./team { Trials, Workers, bred_alone, is_earned, is_unbeaten }
 // A saved champion takes under a thousandth of this.
 const most_file_bytes = 1_000_000
 
+type Seconds = Int where 1 <= it <= 1_000_000
+
 // Evolves paper aeroplanes in simulated flight.
 type Command =
   | breed(seed: u64, Breed)   // breed a champion, which is the same on any computer
@@ -27,6 +29,7 @@ data Breed {
   generations: Generations = 200,  // how many generations to breed
   trials: Trials = 512,  // how many planes fly in each generation
   throws: Throws = 1,  // score each plane by the mean of this many throws, with a hand's slips
+  time_limit: Seconds?,  // start no more generations after this long, and take the best so far
   workers: Workers?,  // how many workers share the flights, if not one for each core
   save: cli.File?,  // where to save the champion
 }
@@ -41,6 +44,7 @@ Breed is cli.Cli {
   generations as "-g --generations"
   trials as "-t --trials"
   throws as "-n --throws"
+  time_limit as "-l --time-limit SECONDS"
   workers as "-w --workers"
   save as "-s --save"
 }
@@ -80,7 +84,7 @@ fn breed(seed: u64, options: Breed) -> u8 {
   }
 
   is_saving = options.save is not none
-  pedigree = evolve(recipe, options.workers else cores.count(), is_saving)
+  pedigree = evolve(recipe, options.workers else cores.count(), options.time_limit, is_saving)
   flown = flight.fly(Plane.thrown(pedigree.champion.design))
   scores = hand.throw_all(pedigree.champion.design, recipe.throws)
   if hand.mean(scores) != pedigree.champion.score {
@@ -98,8 +102,9 @@ fn breed(seed: u64, options: Breed) -> u8 {
   if loss.reason is :closed { 141 } else { report_error(101, "output was lost: {loss}") }
 }
 
-// Prints its progress as it goes.
-fn evolve(recipe: Recipe, workers: Workers, is_saving: Bool) -> Pedigree {
+// Prints its progress as it goes. The pedigree has the generations that were finished, so that its
+// recipe breeds the same champion with no time limit.
+fn evolve(recipe: Recipe, workers: Workers, time_limit: Seconds?, is_saving: Bool) -> Pedigree {
   // The right side doesn't mention the workers, so their number can't matter.
   claim identical(
     result.champion,
@@ -116,6 +121,7 @@ fn evolve(recipe: Recipe, workers: Workers, is_saving: Bool) -> Pedigree {
   )
 
   start = Clock.monotonic()
+  deadline = time_limit.map(limit => start + Duration.from_seconds(limit))
   output.print("{display.heading(recipe)}\n", is_saving)
   copies = team.breed(recipe, workers, cores.count(), replica => {
     if display.is_milestone(replica.generation)
@@ -123,21 +129,25 @@ fn evolve(recipe: Recipe, workers: Workers, is_saving: Bool) -> Pedigree {
         or replica.generation == recipe.generations {
       output.print(display.progress(replica.generation, replica.champion.score), is_saving)
     }
-  })
+  }, deadline)
 
   if not copies.all(replica => replica == copies[0] and replica.bits() == copies[0].bits()) {
     panic("the workers' copies disagree")
   }
 
+  (finished, champion) = (copies[0].generation, copies[0].champion)
+  if finished < recipe.generations {
+    if not display.is_milestone(finished) {
+      output.print(display.progress(finished, champion.score), is_saving)
+    }
+
+    output.print("\n{display.time_ran_out(finished)}", is_saving)
+  }
+
   seconds = (Clock.monotonic() - start).float_seconds()
   io.print_error("Bred by {copies.size.with_noun("worker", "workers")} in {seconds.to_fixed(2)} s")
-  proof team.the_champion_is_deserved(
-    recipe.seed,
-    recipe.trials,
-    recipe.throws,
-    u32(recipe.generations),
-  )
-  Pedigree { recipe, champion: copies[0].champion }
+  proof team.the_champion_is_deserved(recipe.seed, recipe.trials, recipe.throws, u32(finished))
+  Pedigree { recipe: Recipe { ..recipe, generations: finished }, champion }
 }
 
 fn fly(file: cli.File, options: Fly) -> u8 {

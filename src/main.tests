@@ -1,4 +1,5 @@
 // These tests run the real main on a simulated machine.
+import clock { FakeClock }
 import server/scenarios {
   CommandResult, check_all_or_nothing, read_file, run_command, start_command, write_file,
 }
@@ -277,5 +278,94 @@ test "throws go from 1 to 256" with scenarios {
         expect refusal.stderr.contains(if count.to_int() is none { "--throws" } else { "1 to 256" })
       }
     }
+  })
+}
+
+const seed_3_output: [u8] = embed "../test/seed-3.out"
+const seed_11_output: [u8] = embed "../test/seed-11-throws-4.out"
+
+test "a time limit that isn't reached changes nothing" with scenarios {
+  with_tool(() => {
+    for (arguments, output) in [
+      ("7 -g 5 -t 40 --time-limit 60", seed_7_output),
+      ("3 -g 1 -t 9 -w 2 -l 1", seed_3_output),
+      ("11 -g 7 -t 21 -n 4 -w 3 -l 1000000 -s timed", seed_11_output),
+    ] {
+      bred = run_command("breed {arguments}")
+      expect bred.exit_code == 0 and bred.stdout.bytes == output
+    }
+
+    plain = run_command("breed 11 -g 7 -t 21 -n 4 -s plain")
+    expect read_file("timed") == read_file("plain")
+    portrait = plain.stdout.cut_text("Champion").1 else panic("no champion was printed")
+    stdout = "Seed 11: 7 generations of 21 trials, 4 throws each\n\nChampion{portrait}"
+      + "That matches its recorded score.\n"
+    expect run_command("fly timed") == CommandResult { exit_code: 0, stdout }
+  })
+}
+
+test "a time limit is a whole number from 1 to 1000000, and only breed takes one" with scenarios {
+  with_tool(() => {
+    write_file("old", old_file)
+    for (arguments, message) in [
+      ("breed 7 --time-limit 0", "1 to 1000000"),
+      ("breed 7 -l 1000001", "1 to 1000000"),
+      ("breed 7 -l -1", "1 to 1000000"),
+      ("breed 7 --time-limit 1.5", "time-limit"),
+      ("breed 7 --time-limit 60s", "time-limit"),
+      ("fly old --time-limit 5", "time-limit"),
+    ] {
+      refusal = run_command(arguments)
+      expect refusal.exit_code == 2 and refusal.stdout == "" and refusal.stderr.contains(message)
+    }
+
+    expect run_command("breed --help").stdout.contains("-l, --time-limit SECONDS")
+  })
+}
+
+// Flying takes no time in a test, so this clock moves on a second whenever it's read.
+fn slow_main() -> u8 {
+  with Clock = FakeClock { step: 1000 } { main() }
+}
+
+// The limits fall at every point of every generation, up to one that the last generation overruns.
+test "a run that's out of time shows and saves what fewer generations would" with scenarios {
+  set_time_limit(120s)
+  scenarios.run(slow_main, autostart: false, () => {
+    var counts = List<Int>(), limit = 0
+    while not counts.has(4) {
+      limit += 1
+      timed = run_command("breed 7 -g 4 -t 3 -w 1 -l {limit} -s timed")
+      saved = read_file("timed") else panic("it wasn't saved")
+      finished = Pedigree.from_json(saved).recipe.generations
+      counts.push_unique(finished)
+
+      plain = run_command("breed 7 -g {finished} -t 3 -w 1 -s plain")
+      below_heading = plain.stdout.cut('\n').1 else panic("nothing was printed")
+      notice = match finished {
+        1 => "Time ran out after 1 generation.\n\n"
+        4 => ""
+        else => "Time ran out after {finished} generations.\n\n"
+      }
+
+      expect timed.exit_code == 0 and read_file("plain") == saved
+      expect timed.stdout
+        == "Seed 7: 4 generations of 3 trials\n{below_heading.replace("Champion", "{notice}Champion")}"
+    }
+
+    expect counts == [1, 2, 3, 4]
+  })
+}
+
+test "a run that's out of time is saved even if the reader of the output has left" with scenarios {
+  scenarios.run(slow_main, autostart: false, () => {
+    arguments = "breed 7 -t 3 -w 1 -l 15"
+    expect run_command("{arguments} -s expected").stdout.contains("ran out after 3 generations")
+    run = start_command("{arguments} -s champion")
+    run.close_output()
+    expect run.wait_for_exit(1m) == 141
+    expect read_file("champion") == read_file("expected")
+    expect run_command("fly champion").exit_code == 0
+    expect run_command("{arguments} -s nowhere/champion").exit_code == 3
   })
 }
