@@ -52,23 +52,21 @@ Breed is cli.Cli {
 Fly is cli.Cli { throws as "-n --throws" }
 
 fn breed(seed: u64, options: Breed) -> u8 {
-  // What's shown and saved is the champion of this seed and these settings.
-  spec due = bred_alone(seed, options.trials, options.throws, options.generations).champion
+  // What's shown and saved is one champion, which is that of this seed and these settings.
+  claim evolve.calls.size == 1
+  claim before evolve(_, _, time_limit, _) { time_limit == options.time_limit }
   claim before display.portrait(champion, flown, scores) {
-    identical(champion, due)
-      and flown.score == Plane.thrown(due.design).at_rest().score()
-      and scores == hand.throws_due(due.design, options.throws)
-      and hand.mean_due(scores) == due.score
+    (any evolve(_, _, _, _) returned bred {
+      is_due(bred, seed, options) and identical(champion, bred.champion)
+    })
+      and flown.score == Plane.thrown(champion.design).at_rest().score()
+      and scores == hand.throws_due(champion.design, options.throws)
+      and hand.mean_due(scores) == champion.score
   }
 
   claim before Pedigree.to_json(pedigree) {
-    identical(pedigree.champion, due)
-      and pedigree.recipe == Recipe {
-        seed,
-        generations: options.generations,
-        trials: options.trials,
-        throws: options.throws,
-      }
+    is_due(pedigree, seed, options)
+      and any evolve(_, _, _, _) returned bred { identical(pedigree, bred) }
   }
 
   // A save that was asked for is made, or its failure is reported. No print can come before it,
@@ -102,23 +100,56 @@ fn breed(seed: u64, options: Breed) -> u8 {
   if loss.reason is :closed { 141 } else { report_error(101, "output was lost: {loss}") }
 }
 
+// Its own recipe breeds its champion. That's the recipe that was asked for, except that a time
+// limit may leave it with fewer generations.
+spec fn is_due(bred: Pedigree, seed: u64, options: Breed) -> Bool {
+  generations = bred.recipe.generations
+  bred.recipe == Recipe { seed, generations, trials: options.trials, throws: options.throws }
+    and identical(
+      bred.champion,
+      bred_alone(seed, options.trials, options.throws, generations).champion,
+    )
+    and generations <= options.generations
+    and (generations == options.generations or options.time_limit is not none)
+}
+
 // Prints its progress as it goes. The pedigree has the generations that were finished, so that its
 // recipe breeds the same champion with no time limit.
 fn evolve(recipe: Recipe, workers: Workers, time_limit: Seconds?, is_saving: Bool) -> Pedigree {
   // The right side doesn't mention the workers, so their number can't matter.
   claim identical(
     result.champion,
-    bred_alone(recipe.seed, recipe.trials, recipe.throws, recipe.generations).champion,
+    bred_alone(recipe.seed, recipe.trials, recipe.throws, result.recipe.generations).champion,
   )
-  claim result.recipe == recipe and result.champion.generation <= recipe.generations
+  claim result.recipe == Recipe { ..recipe, generations: result.recipe.generations }
+  claim result.champion.generation <= result.recipe.generations <= recipe.generations
   claim is_earned(result.champion, recipe.throws)
   claim is_unbeaten(
     result.champion,
     recipe.seed,
     recipe.trials,
     recipe.throws,
-    u32(recipe.generations),
+    u32(result.recipe.generations),
   )
+
+  // The search gets the limit that was asked for, counted from now.
+  claim before team.breed(_, _, _, _, deadline) {
+    if time_limit is some(limit) {
+      any Clock.monotonic() returned now { deadline == now + Duration.from_seconds(limit) }
+    } else {
+      deadline is none
+    }
+  }
+
+  // It only stops short once the whole limit has gone by, and just then it says so.
+  claim result.recipe == recipe
+    or (time_limit is some(limit)
+      and any Clock.monotonic() returned earlier {
+        any Clock.monotonic() returned later { later >= earlier + Duration.from_seconds(limit) }
+      })
+
+  claim (display.time_ran_out called) == (result.recipe != recipe)
+  claim every display.time_ran_out(count) returned _ { count == result.recipe.generations }
 
   start = Clock.monotonic()
   deadline = time_limit.map(limit => start + Duration.from_seconds(limit))

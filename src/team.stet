@@ -146,9 +146,14 @@ pub fn breed(
   watch: concurrent fn(Replica),
   deadline: MonotonicTime? = none,
 ) -> List<Replica> {
+  claim result.size >= 1 and 1 <= result[0].generation <= recipe.generations
   claim every replica in result {
-    identical(replica, bred_alone(recipe.seed, recipe.trials, recipe.throws, recipe.generations))
+    identical(replica, bred_alone(recipe.seed, recipe.trials, recipe.throws, result[0].generation))
   }
+
+  // Only a deadline that has come can cut the search short.
+  claim result[0].generation == recipe.generations
+    or (deadline is some(end) and any Clock.monotonic() returned now { now >= end })
 
   hired = min(workers, recipe.trials)
   threads = min(hired, core_count)
@@ -190,7 +195,14 @@ pub fn breed(
   if finished < recipe.generations and not is_out_of_time { panic("the search stopped too soon") }
 
   var copies = List<Replica>()
-  for crew in crews {
+  for i, crew in crews {
+    invariant copies.size >= i
+    invariant every replica in copies {
+      identical(replica, bred_alone(recipe.seed, recipe.trials, recipe.throws, finished))
+    }
+
+    invariant if i > 0 { finished <= recipe.generations }
+
     if crew.recipe != recipe or crew.generation != finished {
       panic("a crew finished another search")
     }
@@ -198,6 +210,7 @@ pub fn breed(
     copies.extend(crew.workers)
   }
 
+  prove copies[0].generation == finished
   copies
 }
 
