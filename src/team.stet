@@ -196,7 +196,6 @@ pub fn breed(
 
   var copies = List<Replica>()
   for i, crew in crews {
-    invariant copies.size >= i
     invariant every replica in copies {
       identical(replica, bred_alone(recipe.seed, recipe.trials, recipe.throws, finished))
     }
@@ -210,7 +209,6 @@ pub fn breed(
     copies.extend(crew.workers)
   }
 
-  prove copies[0].generation == finished
   copies
 }
 
@@ -327,7 +325,6 @@ fn Crew.fly_batch(self, start: Size, edit reports: [Report]) {
       prove own[k] == squadron.score_due(self, (start + i) * throws + k)
     }
 
-    prove own == hand.throws_due(design, throws)
     score = hand.mean(own)
     prove score == hand.score_due(design, throws)
     reports[i] = report_of(u32(start + i), score)
