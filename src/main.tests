@@ -369,3 +369,21 @@ test "a run that's out of time is saved even if the reader of the output has lef
     expect run_command("{arguments} -s nowhere/champion").exit_code == 3
   })
 }
+
+test "a save that can't work is refused before any breeding" with scenarios {
+  with_tool(() => {
+    write_file("planes/notes.txt", "mine\n")
+    write_file("notes.txt", "mine\n")
+    for (path, reason) in [
+      ("nodir/x.json", "no such file or folder"),
+      ("notes.txt/x.json", "it isn't a folder"),
+      ("planes", "it's a folder"),
+      ("planes/", "it's a folder"),
+    ] {
+      stderr = "aeroplane: the champion can't be saved: \"{path}\": {reason}\n"
+      expect run_command("breed 2 -g 3 -t 8 -s {path}") == CommandResult { exit_code: 3, stderr }
+    }
+
+    expect read_file("planes/notes.txt") == "mine\n" and read_file("notes.txt") == "mine\n"
+  })
+}
