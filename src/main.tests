@@ -1,7 +1,8 @@
 // These tests run the real main on a simulated machine.
 import clock { FakeClock }
+import file_details
 import server/scenarios {
-  CommandResult, check_all_or_nothing, read_file, run_command, start_command, write_file,
+  CommandResult, check_all_or_nothing, main_host, read_file, run_command, start_command, write_file,
 }
 
 fn with_tool(scene: fn()) { scenarios.run(main, autostart: false, scene) }
@@ -385,5 +386,52 @@ test "a save that can't work is refused before any breeding" with scenarios {
     }
 
     expect read_file("planes/notes.txt") == "mine\n" and read_file("notes.txt") == "mine\n"
+  })
+}
+
+// What may be at "planes" and at "planes/best" when a run starts.
+type Folder = missing | file | read_only(Name) | shut(Name) | open(Name)
+type Name = free | file | read_only_file | folder
+
+fn lay_out(folder: Folder) {
+  match folder {
+    :missing => {}
+    :file => io.save("planes", "mine")
+    :read_only(name) => make_planes(name, 0o555)
+    :shut(name) => make_planes(name, 0o000)
+    :open(name) => make_planes(name, 0o755)
+  }
+}
+
+fn make_planes(name: Name, mode: Int) {
+  io.make_folders(if name is :folder { "planes/best" } else { "planes" })
+  if name is :file | :read_only_file { io.save("planes/best", "old") }
+  if name is :read_only_file { file_details.chmod("planes/best", 0o444) }
+  file_details.chmod("planes", mode)
+}
+
+fn all_files() -> Map<Text, List<u8>> { main_host().edit_disk(disk => copy disk.files) }
+
+test "a run is saved or never starts, and touches no other file" (folder: Folder, by_link: Bool)
+    with scenarios {
+  with_tool(() => {
+    main_host().run_function(() => {
+      lay_out(folder) catch e { panic("{e}") }
+      file_details.make_symlink("planes/best", "link") catch e { panic("{e}") }
+    })
+
+    good = run_command("breed 7 -g 1 -t 1 -s expected")
+    var files = all_files()
+    path = if by_link { "link" } else { "planes/best" }
+    bred = run_command("breed 7 -g 1 -t 1 -s {path}")
+    if folder is :open(:free | :file) {
+      expect bred.exit_code == 0 and bred.stdout == good.stdout
+      files["planes/best"] = copy files["expected"]
+    } else {
+      expect bred.exit_code == 3 and bred.stdout == "" and not bred.stderr.contains("Bred by")
+      expect bred.stderr.contains(path) or bred.stderr.contains("planes/best")
+    }
+
+    expect all_files() == files
   })
 }
