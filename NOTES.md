@@ -21,6 +21,7 @@ None.
    same whole generation, and the first is always finished.
 9. A run that finishes all its generations gives the same output and file with a time limit as
    without, and runs without a limit are as fast as they were before there were limits.
+10. Looking ahead at `--save` never harms an old file, and never refuses a save that would have worked.
 
 ## Other rules
 - Distance is the contest. A design's score, the ancestor's too, is the mean of its 1 to 256 throws
@@ -46,7 +47,10 @@ None.
 - The count in "Time ran out" has commas, as the heading's does: "after 1,234 generations".
 - Standard output only depends on the workers or the clock through the number of generations that
   fit in a time limit. The number of workers and the time taken go to standard error.
-- The champion is printed before it's saved, so a failed save still shows it.
+- Looking ahead at `--save` also refuses a file that I may not replace, a link that can't be followed
+  and a name that can't be a file's, such as "new/". It lets a full, busy or failing disk pass, since
+  that may be over by the end, and it doesn't open a pipe or a device.
+- The champion is printed before it's saved, so a save that fails at the end still shows it.
 - Lost output doesn't stop a save. If the output's reader leaves, as `head` does, `breed --save`
   finishes, saves and exits with 141, while a plain `breed` exits with 141 at its next line. Output
   that's lost another way, as on a full disk, exits with 101. A failed save's 3 comes before either.

@@ -13,6 +13,7 @@ import ./flight { Plane }
 import ./hand { Throws }
 import ./output
 import ./pedigree { Generations, Pedigree, Recipe }
+import ./saving
 import ./team { Trials, Workers, bred_alone, is_earned, is_unbeaten }
 
 // A saved champion takes under a thousandth of this.
@@ -31,7 +32,7 @@ data Breed {
   throws: Throws = 1,  // score each plane by the mean of this many throws, with a hand's slips
   time_limit: Seconds?,  // start no more generations after this long, and take the best so far
   workers: Workers?,  // how many workers share the flights, if not one for each core
-  save: cli.File?,  // where to save the champion
+  save: cli.File?,  // where to save the champion, which is checked before breeding
 }
 
 data Fly {
@@ -53,7 +54,7 @@ Fly is cli.Cli { throws as "-n --throws" }
 
 fn breed(seed: u64, options: Breed) -> u8 {
   // What's shown and saved is one champion, which is that of this seed and these settings.
-  claim evolve.calls.size == 1
+  claim evolve.calls.size == if saving.look_ahead failed { 0 } else { 1 }
   claim before evolve(_, _, time_limit, _) { time_limit == options.time_limit }
   claim before display.portrait(champion, flown, scores) {
     (any evolve(_, _, _, _) returned bred {
@@ -71,8 +72,23 @@ fn breed(seed: u64, options: Breed) -> u8 {
 
   // A save that was asked for is made, or its failure is reported. No print can come before it,
   // since that ends the program if the output's reader has left.
-  claim if options.save is not none and result != 3 { io.save_or_print returned _ }
-  claim before Console.print(_) { options.save is none or io.save_or_print called }
+  claim if options.save is not none and result != 3 { saving.save returned _ }
+  claim before Console.print(_) { options.save is none or saving.save called }
+
+  // Nothing is bred until its file has been looked at, and a refusal prints no output.
+  claim before evolve(_, _, _, _) {
+    if options.save is some(file) {
+      any saving.look_ahead(path) returned _ { identical(path, file.path()) }
+    }
+  }
+
+  claim if saving.look_ahead failed { result == 3 and output.print never called }
+
+  if options.save is some(file) {
+    saving.look_ahead(file.path()) catch e {
+      return report_error(3, "the champion can't be saved: {e}")
+    }
+  }
 
   recipe = Recipe {
     seed,
@@ -91,7 +107,7 @@ fn breed(seed: u64, options: Breed) -> u8 {
 
   output.print("\n{display.portrait(pedigree.champion, flown, scores)}", is_saving)
   if options.save is some(file) {
-    io.save_or_print(file.path(), add => add(pedigree.to_json())) catch e {
+    saving.save(file.path(), pedigree) catch e {
       return report_error(3, "the champion wasn't saved: {e}")
     }
   }

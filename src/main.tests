@@ -7,6 +7,11 @@ import server/scenarios {
 
 fn with_tool(scene: fn()) { scenarios.run(main, autostart: false, scene) }
 
+// Looking ahead lets a full disk pass, so the save fails at the end.
+fn fill_disk() {
+  main_host().edit_disk(disk => { disk.free_bytes = 0 })
+}
+
 test "the output is the same for any number of workers" with scenarios {
   with_tool(() => {
     alone = run_command("breed 7 -g 3 -t 10 -w 1")
@@ -103,7 +108,8 @@ test "a file that can't be read or saved is reported" with scenarios {
     refusal = run_command("fly empty")
     expect refusal.exit_code == 2 and refusal.stderr.contains("isn't a saved champion")
 
-    unsaved = run_command("breed 7 -g 1 -t 1 --save nowhere/champion")
+    fill_disk()
+    unsaved = run_command("breed 7 -g 1 -t 1 --save champion")
     expect unsaved.exit_code == 3 and unsaved.stdout.contains("Champion")
   })
 }
@@ -368,6 +374,9 @@ test "a run that's out of time is saved even if the reader of the output has lef
     expect read_file("champion") == read_file("expected")
     expect run_command("fly champion").exit_code == 0
     expect run_command("{arguments} -s nowhere/champion").exit_code == 3
+    fill_disk()
+    unsaved = run_command("{arguments} -s champion")
+    expect unsaved.exit_code == 3 and unsaved.stdout.contains("ran out after 3 generations")
   })
 }
 
