@@ -349,10 +349,11 @@ test "a run that's out of time shows and saves what fewer generations would" wit
 
       plain = run_command("breed 7 -g {finished} -t 3 -w 1 -s plain")
       below_heading = plain.stdout.cut('\n').1 else panic("nothing was printed")
+      again = "To breed the same champion again:\n  aeroplane breed 7 -g {finished} -t 3 -n 1\n\n"
       notice = match finished {
-        1 => "Time ran out after 1 generation.\n\n"
+        1 => "Time ran out after 1 generation.\n{again}"
         4 => ""
-        else => "Time ran out after {finished} generations.\n\n"
+        else => "Time ran out after {finished} generations.\n{again}"
       }
 
       expect timed.exit_code == 0 and read_file("plain") == saved
