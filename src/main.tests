@@ -445,3 +445,27 @@ test "a run is saved or never starts, and touches no other file" (folder: Folder
     expect all_files() == files
   })
 }
+
+// Runs the one command that's in this output, as a friend would, and returns the file that it
+// saves.
+fn paste(stdout: Str) -> Text {
+  commands = stdout.lines().filter_map(line => line.strip_prefix("  aeroplane "))
+  expect commands.size == 1
+  expect run_command("{commands[0]} -s pasted").exit_code == 0
+  read_file("pasted") else panic("it wasn't saved")
+}
+
+type Few = u8 where 1 <= it <= 3
+
+test "pasting a timed run's command breeds its champion" (
+  seed: u64,
+  trials: Few,
+  throws: Few,
+  limit: Few,
+) with scenarios {
+  scenarios.run(slow_main, autostart: false, () => {
+    arguments = "{seed} -g 4294967295 -t {trials} -n {throws} -l {5 * limit}"
+    timed = run_command("breed {arguments} -s timed")
+    expect paste(timed.stdout) == read_file("timed")
+  })
+}

@@ -11,10 +11,12 @@ for workers in 1 4 7; do
   [ "$seconds" -ge 2 ] || { echo "it stopped before its limit"; exit 1; }
   [ "$seconds" -le 4 ] || { echo "it took $seconds s, with a limit of 2"; exit 1; }
 
-  # A friend breeds the same champion from that many generations.
-  finished=$(sed -n 's/^Time ran out after \(.*\) generations*\.$/\1/p' timed | tr -d ,)
-  "$PROGRAM" breed 2 -g "$finished" -t 64 -w 1 -s plain.json > plain
+  # A friend pastes the command that it printed.
+  arguments=$(sed -n 's/^  aeroplane //p' timed)
+  "$PROGRAM" $arguments -w 1 -s plain.json > plain
   cmp plain.json timed.json
+  finished=$(sed -n 's/^Time ran out after \(.*\) generations*\.$/\1/p' timed)
+  grep -q "^Seed 2: $finished generation" plain
   sed 1d plain > expected
   sed '1d; /^Time ran out/,/^$/d' timed | cmp expected -
 done
