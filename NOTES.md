@@ -22,6 +22,8 @@ None.
 9. A run that finishes all its generations gives the same output and file with a time limit as
    without, and runs without a limit are as fast as they were before there were limits.
 10. Looking ahead at `--save` never harms an old file, and never refuses a save that would have worked.
+11. A command that `breed` prints, or that `fly` prints for a file that nobody has changed, breeds
+    that very champion when it's pasted.
 
 ## Other rules
 - Distance is the contest. A design's score, the ancestor's too, is the mean of its 1 to 256 throws
@@ -44,7 +46,8 @@ None.
   been reached. A generation that has started is finished.
 - When time runs out after N generations, the champion and its file are those of `--generations N`,
   and `fly` shows N. `breed`'s heading comes first, so it has the number that was asked for.
-- The count in "Time ran out" has commas, as the heading's does: "after 1,234 generations".
+- The count in "Time ran out" has commas, as the heading's does: "after 1,234 generations". A printed
+  command has none, and always has just `-g`, `-t` and `-n`, in that order.
 - Standard output only depends on the workers or the clock through the number of generations that
   fit in a time limit. The number of workers and the time taken go to standard error.
 - Looking ahead at `--save` also refuses a file that I may not replace, a link that can't be followed

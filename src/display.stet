@@ -37,8 +37,16 @@ pub fn progress(generation: Size, best: Score) -> Text {
   "  {label.pad_end(17)} {distance(best).pad_start(9)}"
 }
 
-pub fn time_ran_out(finished: Size) -> Text {
-  "Time ran out after {finished.with_noun("generation", "generations")}."
+// The recipe has the generations that were finished.
+pub fn time_ran_out(bred: Recipe) -> Text {
+  "Time ran out after {bred.generations.with_noun("generation", "generations")}.\n"
+    + "To breed the same champion again:\n  {command(bred)}"
+}
+
+// This is for pasting, so its numbers have no commas.
+fn command(recipe: Recipe) -> Text {
+  Recipe { seed, generations, trials, throws } = recipe
+  "aeroplane breed {seed} -g {generations} -t {trials} -n {throws}"
 }
 
 // Returns a short hash of every bit of a design, since the table of features is rounded.

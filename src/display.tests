@@ -28,4 +28,11 @@ test "throws and mistakes that blew up say so" {
     == "Take most care with the keel depth: at 8.40 mm it flies no distance (it blew up)."
 }
 
-expect time_ran_out(1234) == "Time ran out after 1,234 generations."
+expect time_ran_out(Recipe {
+  seed: 12345678901234567891,
+  generations: 1234,
+  trials: 5678,
+  throws: 9,
+})
+  == "Time ran out after 1,234 generations.\nTo breed the same champion again:\n"
+    + "  aeroplane breed 12345678901234567891 -g 1234 -t 5678 -n 9"

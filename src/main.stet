@@ -165,7 +165,7 @@ fn evolve(recipe: Recipe, workers: Workers, time_limit: Seconds?, is_saving: Boo
       })
 
   claim (display.time_ran_out called) == (result.recipe != recipe)
-  claim every display.time_ran_out(count) returned _ { count == result.recipe.generations }
+  claim every display.time_ran_out(shown) returned _ { shown == result.recipe }
 
   start = Clock.monotonic()
   deadline = time_limit.map(limit => start + Duration.from_seconds(limit))
@@ -183,18 +183,19 @@ fn evolve(recipe: Recipe, workers: Workers, time_limit: Seconds?, is_saving: Boo
   }
 
   (finished, champion) = (copies[0].generation, copies[0].champion)
+  bred = Recipe { ..recipe, generations: finished }
   if finished < recipe.generations {
     if not display.is_milestone(finished) {
       output.print(display.progress(finished, champion.score), is_saving)
     }
 
-    output.print("\n{display.time_ran_out(finished)}", is_saving)
+    output.print("\n{display.time_ran_out(bred)}", is_saving)
   }
 
   seconds = (Clock.monotonic() - start).float_seconds()
   io.print_error("Bred by {copies.size.with_noun("worker", "workers")} in {seconds.to_fixed(2)} s")
   proof team.the_champion_is_deserved(recipe.seed, recipe.trials, recipe.throws, u32(finished))
-  Pedigree { recipe: Recipe { ..recipe, generations: finished }, champion }
+  Pedigree { recipe: bred, champion }
 }
 
 fn fly(file: cli.File, options: Fly) -> u8 {
