@@ -53,13 +53,21 @@ test "a count that's out of range is told the range that's really accepted" (bey
   })
 }
 
+// What `fly` says after a match, for a file with these settings.
+fn verdict(settings: Str) -> Text {
+  "That matches its recorded score.\n"
+    + "Only the score was checked. To check the seed, breed it again:\n"
+    + "  aeroplane breed {settings}\n"
+}
+
 test "a saved champion flies its recorded score" (seed: u64, more: u8) with scenarios {
   with_tool(() => {
-    bred = run_command("breed {seed} -g 2 -t 5 -n {1 + more % 4} --save champion")
+    settings = "{seed} -g 2 -t 5 -n {1 + more % 4}"
+    bred = run_command("breed {settings} --save champion")
     flown = run_command("fly champion")
     portrait = bred.stdout.cut_text("Champion").1 else panic("no champion was printed")
     expect flown.exit_code == 0
-    expect flown.stdout.ends_with("{portrait}That matches its recorded score.\n")
+    expect flown.stdout.ends_with("{portrait}{verdict(settings)}")
   })
 }
 
@@ -173,7 +181,7 @@ test "fly shows how an old champion bears slips" with scenarios {
     stdout = run_command("fly old").stdout
       + "\nOver 16 throws it averaged 47.347 m, from 22.709 m to 74.012 m.\n"
       + "Take most care with the elevator angle: at 5.31 deg it flies 24.140 m.\n"
-    expect stdout.contains("a height of 7.5 m.\nThat matches its recorded score.\n\nOver")
+    expect stdout.contains("a height of 7.5 m.\n{verdict("2 -g 200 -t 512 -n 1")}\nOver")
     expect run_command("fly old -n 16") == CommandResult { exit_code: 0, stdout }
   })
 }
@@ -221,8 +229,8 @@ test "a backward score rounds down, and the advice is only given once" with scen
       "It flew -0.761 m in 1.8 s, and reached a height of 5.7 m.\n"
         + "Over 3 throws it averaged -0.661 m, from -0.776 m to -0.444 m.\n"
         + "Take most care with the elevator angle: at -4.00 deg it flies -0.854 m.\n"
-        + "That matches its recorded score.\n\n"
-        + "Over 1 throw it averaged -0.761 m, from -0.761 m to -0.761 m.\n"
+        + verdict("1 -g 1 -t 1 -n 3")
+        + "\nOver 1 throw it averaged -0.761 m, from -0.761 m to -0.761 m.\n"
     )
   })
 }
@@ -249,7 +257,7 @@ test "a champion of several throws is bred, saved and flown again" with scenario
 
     portrait = bred.stdout.cut_text("Champion").1 else panic("no champion was printed")
     stdout = "Seed 7: 3 generations of 8 trials, 4 throws each\n\nChampion{portrait}"
-      + "That matches its recorded score.\n"
+      + verdict("7 -g 3 -t 8 -n 4")
     expect run_command("fly hand") == CommandResult { exit_code: 0, stdout }
     expect run_command("fly hand --throws 256") == CommandResult {
       exit_code: 0,
@@ -306,7 +314,7 @@ test "a time limit that isn't reached changes nothing" with scenarios {
     expect read_file("timed") == read_file("plain")
     portrait = plain.stdout.cut_text("Champion").1 else panic("no champion was printed")
     stdout = "Seed 11: 7 generations of 21 trials, 4 throws each\n\nChampion{portrait}"
-      + "That matches its recorded score.\n"
+      + verdict("11 -g 7 -t 21 -n 4")
     expect run_command("fly timed") == CommandResult { exit_code: 0, stdout }
   })
 }
@@ -467,5 +475,36 @@ test "pasting a timed run's command breeds its champion" (
     arguments = "{seed} -g 4294967295 -t {trials} -n {throws} -l {5 * limit}"
     timed = run_command("breed {arguments} -s timed")
     expect paste(timed.stdout) == read_file("timed")
+  })
+}
+
+test "fly doesn't vouch for a seed that it hasn't checked" with scenarios {
+  with_tool(() => {
+    changed = old_file
+      .replace(`"seed": 2,`, `"seed": 39,`)
+      .replace("200,", "2214,")
+      .replace("512,", "1024,")
+    write_file("changed", changed)
+    flown = run_command("fly changed")
+    expect flown.exit_code == 0
+    expect flown.stdout.starts_with("Seed 39: 2,214 generations of 1,024 trials\n\n")
+    expect flown.stdout.ends_with("a height of 7.5 m.\n{verdict("39 -g 2214 -t 1024 -n 1")}")
+  })
+}
+
+const big_seed_output: [u8] = embed "../test/big-seed.out"
+
+test "fly's command has every digit of the seed, and the file's own throws" with scenarios {
+  with_tool(() => {
+    write_file("planes/big.json", "old\n")
+    settings = "12345678901234567891 -g 3 -t 16 -n 2"
+    bred = run_command("breed {settings} -s planes/big.json")
+    expect bred.exit_code == 0 and bred.stdout.bytes == big_seed_output
+
+    portrait = bred.stdout.cut_text("Champion").1 else panic("no champion was printed")
+    stdout = "Seed 12345678901234567891: 3 generations of 16 trials, 2 throws each\n\n"
+      + "Champion{portrait}{verdict(settings)}"
+      + "\nOver 5 throws it averaged 30.160 m, from 29.493 m to 30.774 m.\n"
+    expect run_command("fly planes/big.json -n 5") == CommandResult { exit_code: 0, stdout }
   })
 }
