@@ -44,7 +44,7 @@ pub fn time_ran_out(bred: Recipe) -> Text {
 }
 
 // This is for pasting, so its numbers have no commas.
-fn command(recipe: Recipe) -> Text {
+pub fn command(recipe: Recipe) -> Text {
   Recipe { seed, generations, trials, throws } = recipe
   "aeroplane breed {seed} -g {generations} -t {trials} -n {throws}"
 }

@@ -225,6 +225,12 @@ fn fly(file: cli.File, options: Fly) -> u8 {
       }
   }
 
+  // Every match, and nothing else, comes with the command that breeds the file's own recipe.
+  claim (display.command called) == (result == 0)
+  claim before display.command(recipe) {
+    any Pedigree.from_json(_) returned saved { recipe == saved.recipe }
+  }
+
   // No file can fill the memory, even an endless one.
   claim never uses files except [io.read]
   claim before io.read(_, max_bytes) { 0 <= max_bytes <= 10_000_000 }

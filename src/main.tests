@@ -508,3 +508,23 @@ test "fly's command has every digit of the seed, and the file's own throws" with
     expect run_command("fly planes/big.json -n 5") == CommandResult { exit_code: 0, stdout }
   })
 }
+
+test "pasting fly's command breeds the file's champion, unless its seed was changed" (
+  seed: u64,
+  claimed_seed: u64?,
+  generations: Few,
+  trials: Few,
+  throws: Few,
+  shown_throws: Few,
+) with scenarios {
+  with_tool(() => {
+    expect run_command("breed {seed} -g {generations} -t {trials} -n {throws} -s real").exit_code
+      == 0
+    var sent = Pedigree.from_json(read_file("real") else panic("it wasn't saved"))
+    sent.recipe.seed = claimed_seed else seed
+    write_file("sent", sent.to_json())
+    again = Pedigree.from_json(paste(run_command("fly sent -n {shown_throws}").stdout))
+    expect again.recipe == sent.recipe
+    expect (again.champion == sent.champion) == (sent.recipe.seed == seed)
+  })
+}
