@@ -63,6 +63,7 @@ None.
 - `fly` refuses a file that's over 1 MB, lacks any other member or has "throws" out of range or null,
   and a design that has an unknown feature or one out of range. A distance of null means that a
   throw blew up.
-- `fly` checks the score with the file's own throws, and doesn't check the seed. `--throws` changes
-  neither that check nor the exit code, and adds nothing after a mismatch. After a match it adds its
-  "Over" line, even for the file's own number, and "Take most care" unless that's been shown.
+- `fly` checks the score with the file's own throws, and doesn't check the seed. After a match it
+  says so, with the command for the file's own settings. `--throws` changes none of that, nor the exit
+  code, and adds nothing after a mismatch. After the command it adds its "Over" line, even for the
+  file's own number, and "Take most care" unless that's been shown.

@@ -254,6 +254,8 @@ fn fly(file: cli.File, options: Fly) -> u8 {
   }
 
   Console.print("That matches its recorded score.")
+  Console.print("Only the score was checked. To check the seed, breed it again:")
+  Console.print("  {display.command(pedigree.recipe)}")
   if options.throws is some(throws) {
     Console.print("\n{display.average(hand.throw_all(design, throws))}")
     if not has_several {
