@@ -528,3 +528,28 @@ test "pasting fly's command breeds the file's champion, unless its seed was chan
     expect (again.champion == sent.champion) == (sent.recipe.seed == seed)
   })
 }
+
+// Checks what "Bred by" says on a computer with this many cores.
+fn expect_workers(core_count: Int, options: Str, workers: Str) {
+  scenarios.run(main, autostart: false, settings: ["STET_CORES={core_count}"], () => {
+    bred = run_command("breed 2 -g 1 {options}")
+    expect bred.exit_code == 0 and bred.stderr.starts_with("Bred by {workers} in ")
+  })
+}
+
+test "by default there's a worker for each core, but only one for every 32 flights" with scenarios {
+  (core_count, options, workers) = each(
+    (1, "-t 200", "1 worker"),
+    (3, "-t 200", "3 workers"),
+    (8, "-t 200", "7 workers"),
+    (4, "-t 16", "1 worker"),
+    (4, "-t 32", "1 worker"),
+    (4, "-t 33", "2 workers"),
+    (4, "-t 16 -n 2", "1 worker"),
+    (4, "-t 13 -n 5", "3 workers"),
+    (4, "-t 2 -n 100", "2 workers"),
+    (4, "-t 8 -w 3", "3 workers"),
+    (2, "-t 8 -w 7", "7 workers"),
+  )
+  expect_workers(core_count, options, workers)
+}
