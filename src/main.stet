@@ -55,7 +55,10 @@ Fly is cli.Cli { throws as "-n --throws" }
 fn breed(seed: u64, options: Breed) -> u8 {
   // What's shown and saved is one champion, which is that of this seed and these settings.
   claim evolve.calls.size == if saving.look_ahead failed { 0 } else { 1 }
-  claim before evolve(_, _, time_limit, _) { time_limit == options.time_limit }
+  claim before evolve(_, workers, time_limit, _) {
+    workers == options.workers and time_limit == options.time_limit
+  }
+
   claim before display.portrait(champion, flown, scores) {
     (any evolve(_, _, _, _) returned bred {
       is_due(bred, seed, options) and identical(champion, bred.champion)
@@ -98,7 +101,7 @@ fn breed(seed: u64, options: Breed) -> u8 {
   }
 
   is_saving = options.save is not none
-  pedigree = evolve(recipe, options.workers else cores.count(), options.time_limit, is_saving)
+  pedigree = evolve(recipe, options.workers, options.time_limit, is_saving)
   flown = flight.fly(Plane.thrown(pedigree.champion.design))
   scores = hand.throw_all(pedigree.champion.design, recipe.throws)
   if hand.mean(scores) != pedigree.champion.score {
@@ -131,7 +134,7 @@ spec fn is_due(bred: Pedigree, seed: u64, options: Breed) -> Bool {
 
 // Prints its progress as it goes. The pedigree has the generations that were finished, so that its
 // recipe breeds the same champion with no time limit.
-fn evolve(recipe: Recipe, workers: Workers, time_limit: Seconds?, is_saving: Bool) -> Pedigree {
+fn evolve(recipe: Recipe, workers: Workers?, time_limit: Seconds?, is_saving: Bool) -> Pedigree {
   // The right side doesn't mention the workers, so their number can't matter.
   claim identical(
     result.champion,
@@ -147,6 +150,19 @@ fn evolve(recipe: Recipe, workers: Workers, time_limit: Seconds?, is_saving: Boo
     recipe.throws,
     u32(result.recipe.generations),
   )
+
+  // Unless it's told how many, it asks for just enough workers to take 32 flights each, or for one
+  // on every core if that's fewer.
+  claim before team.breed(_, wanted, core_count, _, _) {
+    flights = recipe.trials * recipe.throws
+    if workers is some(asked) {
+      wanted == asked
+    } else {
+      wanted <= core_count
+        and 32 * (wanted - 1) < flights
+        and (wanted == core_count or 32 * wanted >= flights)
+    }
+  }
 
   // The search gets the limit that was asked for, counted from now.
   claim before team.breed(_, _, _, _, deadline) {
@@ -170,7 +186,8 @@ fn evolve(recipe: Recipe, workers: Workers, time_limit: Seconds?, is_saving: Boo
   start = Clock.monotonic()
   deadline = time_limit.map(limit => start + Duration.from_seconds(limit))
   output.print("{display.heading(recipe)}\n", is_saving)
-  copies = team.breed(recipe, workers, cores.count(), replica => {
+  core_count = cores.count()
+  copies = team.breed(recipe, workers else core_count, core_count, replica => {
     if display.is_milestone(replica.generation)
         or replica.generation == 0
         or replica.generation == recipe.generations {
