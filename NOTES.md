@@ -15,8 +15,9 @@ None.
 5. Flying my saved champion again gives its recorded score, whichever version saved it.
 6. The champion earned its score: that counts each of its throws exactly once, no design of the run
    scored more, and it didn't get there on energy that the simulation's errors made up.
-7. A hundred thousand flights take seconds, and more cores shorten the wait. A flight costs about the
-   same with any number of throws, and memory doesn't grow with trials times throws.
+7. A hundred thousand flights take seconds, and more cores shorten the wait, up to one for every 32
+   flights in a generation. A flight costs about the same with any number of throws, and memory
+   doesn't grow with trials times throws.
 8. A run never stops for time before its limit, and ends soon after it. Every worker stops after the
    same whole generation, and the first is always finished.
 9. A run that finishes all its generations gives the same output and file with a time limit as
@@ -40,6 +41,8 @@ None.
   number, is still up after two minutes, or lands an impossible 2,147 km away or more. The search
   learns nothing from it.
 - Trials and workers aren't limited to what the computer can bear.
+- Without `--workers`, there's a worker for each core, but at most one for every 32 flights in a
+  generation (trials times throws), rounded up. That doesn't lower a number from `--workers`.
 - There are never more workers than trials. If there are more workers than cores, they take turns
   on the cores' threads, and each still has its own copy.
 - The first worker that's ready for a generation starts it for everyone, unless the time limit has

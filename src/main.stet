@@ -31,7 +31,8 @@ data Breed {
   trials: Trials = 512,  // how many planes fly in each generation
   throws: Throws = 1,  // score each plane by the mean of this many throws, with a hand's slips
   time_limit: Seconds?,  // start no more generations after this long, and take the best so far
-  workers: Workers?,  // how many workers share the flights, if not one for each core
+  // how many workers share the flights, if not one for each core, up to one for every 32 flights
+  workers: Workers?,
   save: cli.File?,  // where to save the champion, which is checked before breeding
 }
 
@@ -187,7 +188,8 @@ fn evolve(recipe: Recipe, workers: Workers?, time_limit: Seconds?, is_saving: Bo
   deadline = time_limit.map(limit => start + Duration.from_seconds(limit))
   output.print("{display.heading(recipe)}\n", is_saving)
   core_count = cores.count()
-  copies = team.breed(recipe, workers else core_count, core_count, replica => {
+  wanted = workers else team.usual_workers(recipe, core_count)
+  copies = team.breed(recipe, wanted, core_count, replica => {
     if display.is_milestone(replica.generation)
         or replica.generation == 0
         or replica.generation == recipe.generations {

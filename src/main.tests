@@ -500,6 +500,7 @@ test "fly's command has every digit of the seed, and the file's own throws" with
     settings = "12345678901234567891 -g 3 -t 16 -n 2"
     bred = run_command("breed {settings} -s planes/big.json")
     expect bred.exit_code == 0 and bred.stdout.bytes == big_seed_output
+    expect bred.stderr.contains("by 1 worker ")
 
     portrait = bred.stdout.cut_text("Champion").1 else panic("no champion was printed")
     stdout = "Seed 12345678901234567891: 3 generations of 16 trials, 2 throws each\n\n"

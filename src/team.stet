@@ -24,6 +24,10 @@ pub type Workers = Int where it >= 1
 // are left empty as the last planes of each one land.
 const batch_flights = 16_384
 
+// Threads wait for one another after every generation. On a busy computer, that takes longer than
+// sharing so few flights saves.
+const flights_per_worker = 32
+
 // Waking a thread can take a tenth of a generation, so one that's waiting stays awake for a while.
 const most_patience = 1ms
 
@@ -134,6 +138,11 @@ pub spec fn report_due(recipe: Recipe, generation: Int, trial: Int) -> Report {
   if not (1 <= generation <= recipe.generations and 0 <= trial < recipe.trials) { return 0 }
   before = bred_alone(recipe.seed, recipe.trials, recipe.throws, generation - 1)
   report_alone(before, trial, recipe.throws)
+}
+
+// This is for when nobody has said how many workers to use.
+pub fn usual_workers(recipe: Recipe, core_count: Workers) -> Workers {
+  min(core_count, (recipe.trials * recipe.throws).ceil_div(flights_per_worker))
 }
 
 // Returns each worker's copy as the search ends. One worker shows its own to `watch`, at the start
