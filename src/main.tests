@@ -554,3 +554,14 @@ test "by default there's a worker for each core, but only one for every 32 fligh
   )
   expect_workers(core_count, options, workers)
 }
+
+const many_workers_output: [u8] = embed "../test/many-workers.out"
+
+test "asking for too many workers gets 1,024, and the same champion" with scenarios {
+  set_time_limit(120s)
+  with_tool(() => {
+    bred = run_command("breed 7 -g 1 -t 1500 -w 100000")
+    expect bred.exit_code == 0 and bred.stdout.bytes == many_workers_output
+    expect bred.stderr.starts_with("Bred by 1,024 workers in ")
+  })
+}
