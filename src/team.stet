@@ -20,6 +20,12 @@ import ./timer { Starts, Timer }
 pub type Trials = Int where 1 <= it <= 4_294_967_295
 pub type Workers = Int where it >= 1
 
+// Every worker learns from all of the trials, so with many more a generation can dwarf a time
+// limit.
+const most_workers = 1024
+
+type Hired = Int where 1 <= it <= most_workers
+
 // A thread holds the scores of at most this many flights. Smaller batches are slower, since seats
 // are left empty as the last planes of each one land.
 const batch_flights = 16_384
@@ -164,7 +170,7 @@ pub fn breed(
   claim result[0].generation == recipe.generations
     or (deadline is some(end) and any Clock.monotonic() returned now { now >= end })
 
-  hired = min(workers, recipe.trials)
+  hired: Hired = min(workers, recipe.trials)
   threads = min(hired, core_count)
   notices = Board.new(recipe, threads, Clock.monotonic())
   crews = with Notices = take notices, Starts = Timer.new(deadline), Finish = Finishers {} {

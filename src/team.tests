@@ -176,6 +176,15 @@ test "there are never more workers than trials" {
   expect breed(Recipe { seed: 1, generations: 1, trials: 5 }, Int.max_value(), 4, _ => {}).size == 5
 }
 
+test "there are as many workers as were asked for, up to the trials and to 1,024" {
+  set_time_limit(120s)
+  (trials, workers) = (each(1023, 1025), each(1022, 1024, 1025, Int.max_value()))
+  recipe = Recipe { seed: 1, generations: 1, trials }
+  copies = breed(recipe, workers, 3, _ => {})
+  expect copies.size == min(min(workers, trials), 1024)
+  expect_plain_copies(copies, plain_search(recipe, 1))
+}
+
 expect next_patience(most_patience, 1us) == most_patience
 expect next_patience(most_patience, 1s) < most_patience
 expect next_patience(0s, 1us) > 0s
