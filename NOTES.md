@@ -40,11 +40,12 @@ None.
 - A flight has blown up if it gains more energy than would lift it a millimetre, stops being a
   number, is still up after two minutes, or lands an impossible 2,147 km away or more. The search
   learns nothing from it.
-- Trials and workers aren't limited to what the computer can bear.
+- Trials aren't limited to what the computer can bear.
 - Without `--workers`, there's a worker for each core, but at most one for every 32 flights in a
   generation (trials times throws), rounded up. That doesn't lower a number from `--workers`.
-- There are never more workers than trials. If there are more workers than cores, they take turns
-  on the cores' threads, and each still has its own copy.
+- There are never more workers than trials, or than 1,024, though a larger `--workers` is accepted.
+  "Bred by" counts those that were started. If there are more workers than cores, they take turns on
+  the cores' threads, and each still has its own copy.
 - The first worker that's ready for a generation starts it for everyone, unless the time limit has
   been reached. A generation that has started is finished.
 - When time runs out after N generations, the champion and its file are those of `--generations N`,

@@ -31,7 +31,8 @@ data Breed {
   trials: Trials = 512,  // how many planes fly in each generation
   throws: Throws = 1,  // score each plane by the mean of this many throws, with a hand's slips
   time_limit: Seconds?,  // start no more generations after this long, and take the best so far
-  // how many workers share the flights, if not one for each core, up to one for every 32 flights
+  // how many workers share the flights; by default one for each core,
+  // up to one for every 32 flights; at most 1024 are started
   workers: Workers?,
   save: cli.File?,  // where to save the champion, which is checked before breeding
 }

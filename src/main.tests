@@ -563,5 +563,8 @@ test "asking for too many workers gets 1,024, and the same champion" with scenar
     bred = run_command("breed 7 -g 1 -t 1500 -w 100000")
     expect bred.exit_code == 0 and bred.stdout.bytes == many_workers_output
     expect bred.stderr.starts_with("Bred by 1,024 workers in ")
+
+    help = run_command("breed --help").stdout
+    expect help.contains("one for every 32 flights") and help.contains("at most 1024")
   })
 }

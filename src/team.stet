@@ -152,8 +152,8 @@ pub fn usual_workers(recipe: Recipe, core_count: Workers) -> Workers {
 }
 
 // Returns each worker's copy as the search ends. One worker shows its own to `watch`, at the start
-// and as each generation ends. A worker that would have no trial to fly isn't started. Once the
-// deadline has passed, no generation starts but the first.
+// and as each generation ends. There are no more workers than trials, or than `most_workers`. Once
+// the deadline has passed, no generation starts but the first.
 pub fn breed(
   recipe: Recipe,
   workers: Workers,
@@ -170,7 +170,7 @@ pub fn breed(
   claim result[0].generation == recipe.generations
     or (deadline is some(end) and any Clock.monotonic() returned now { now >= end })
 
-  hired: Hired = min(workers, recipe.trials)
+  hired: Hired = min(min(workers, recipe.trials), most_workers)
   threads = min(hired, core_count)
   notices = Board.new(recipe, threads, Clock.monotonic())
   crews = with Notices = take notices, Starts = Timer.new(deadline), Finish = Finishers {} {
