@@ -2,7 +2,8 @@
 import clock { FakeClock }
 import file_details
 import server/scenarios {
-  CommandResult, check_all_or_nothing, main_host, read_file, run_command, start_command, write_file,
+  CommandResult, check_all_or_nothing, check_concurrent, main_host, read_file, run_command,
+  start_command, write_file,
 }
 
 fn with_tool(scene: fn()) { scenarios.run(main, autostart: false, scene) }
@@ -566,5 +567,12 @@ test "asking for too many workers gets 1,024, and the same champion" with scenar
 
     help = run_command("breed --help").stdout
     expect help.contains("one for every 32 flights") and help.contains("at most 1024")
+  })
+}
+
+test "looking ahead doesn't upset another run's save of the same file" with scenarios {
+  with_tool(() => {
+    write_file("champion", old_file)
+    check_concurrent("breed 1 -g 1 -t 1 -s champion", "breed 2 -g 1 -t 1 -s champion")
   })
 }
