@@ -21,7 +21,8 @@ None.
 8. A run never stops for time before its limit, and ends soon after it. Every worker stops after the
    same whole generation, and the first is always finished.
 9. A run that finishes all its generations gives the same output and file with a time limit as
-   without, and runs without a limit are as fast as they were before there were limits.
+   without, and runs without a limit are as fast as they were before there were limits. Here and in
+   rule 1, speeds are compared for the same number of workers.
 10. Looking ahead at `--save` never harms an old file, and never refuses a save that would have worked.
 11. A command that `breed` prints, or that `fly` prints for a file that nobody has changed, breeds
     that very champion when it's pasted.

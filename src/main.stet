@@ -24,7 +24,7 @@ type Seconds = Int where 1 <= it <= 1_000_000
 // Evolves paper aeroplanes in simulated flight.
 type Command =
   | breed(seed: u64, Breed)   // breed a champion, which is the same on any computer
-  | fly(file: cli.File, Fly)  // fly a saved champion again, and check its score
+  | fly(file: cli.File, Fly)  // fly a saved champion again, and check its score, but not its seed
 
 data Breed {
   generations: Generations = 200,  // how many generations to breed
