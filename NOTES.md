@@ -6,69 +6,64 @@ None.
 ## Rules that must always hold
 1. My friend gets my champion, to the last bit, from my seed and settings, throws included, with any
    number of workers. That includes later versions, so the physics, the slips, the search and the
-   order of their arithmetic are fixed. Breeding with one throw gives the champions, output, files
-   and speed that it did before there were throws. If my time ran out, the settings are those in my
-   file, whose generations are the ones that were finished.
-2. The workers' copies of the design agree after every generation.
-3. Who finishes first never changes the ranking, even when scores tie or flights blow up.
-4. A flight that blew up never beats one that landed. A design has blown up if any of its throws did.
-5. Flying my saved champion again gives its recorded score, whichever version saved it.
-6. The champion earned its score: that counts each of its throws exactly once, no design of the run
+   order of their arithmetic are fixed. So pasting a command that `breed` prints, or that `fly`
+   prints for a file that nobody has changed, breeds that very champion.
+2. The workers' copies of the design agree after every generation. Who finishes first never changes
+   the ranking, even when scores tie or flights blow up.
+3. A flight that blew up never beats one that landed. A design has blown up if any of its throws did.
+4. Flying my saved champion again gives its recorded score, whichever version saved it.
+5. The champion earned its score: that counts each of its throws exactly once, no design of the run
    scored more, and it didn't get there on energy that the simulation's errors made up.
-7. A hundred thousand flights take seconds, and more cores shorten the wait, up to one for every 32
+6. A hundred thousand flights take seconds, and more cores shorten the wait, up to one for every 32
    flights in a generation. A flight costs about the same with any number of throws, and memory
    doesn't grow with trials times throws.
-8. A run never stops for time before its limit, and ends soon after it. Every worker stops after the
-   same whole generation, and the first is always finished.
-9. A run that finishes all its generations gives the same output and file with a time limit as
-   without, and runs without a limit are as fast as they were before there were limits. Here and in
-   rule 1, speeds are compared for the same number of workers.
-10. Looking ahead at `--save` never harms an old file, and never refuses a save that would have worked.
-11. A command that `breed` prints, or that `fly` prints for a file that nobody has changed, breeds
-    that very champion when it's pasted.
+7. A time limit only decides how many generations are bred. A run never stops for time before its
+   limit, and ends soon after it. Every worker stops after the same whole generation, and the first
+   is always finished. If N were finished, the champion and its file are those of `--generations N`.
+   If all were, the output is the same as with no limit, too.
+8. Looking ahead at `--save` never harms an old file, and never refuses a save that would have worked.
 
 ## Other rules
-- Distance is the contest. A design's score, the ancestor's too, is the mean of its 1 to 256 throws
-  in whole millimetres, rounded down, so -660.3 becomes -661. It needn't survive a finer time step.
+Scores:
+- Distance is the contest. A design's score, the ancestor's too, is the mean of its throws in whole
+  millimetres, rounded down, so -660.3 becomes -661. A plane that lands behind the thrower has a
+  negative distance.
 - In throw k, counting from 0, a feature slips by reach * (((k * stride + 128) mod 257) - 128) / 128,
   and stops at the end of its range. The reaches and strides are in src/design.stet.
-- The champion is the best design of any generation, without slips.
-- A seed is a whole number from 0 to 2^64 - 1. It chooses the ancestor, which is generation 0, as
-  well as every perturbation. Generations and trials each go from 1 to 2^32 - 1.
-- Equal scores rank by trial number, lowest first, and so do flights that blew up. A champion keeps
-  its title in a tie.
-- A plane that lands behind the thrower has a negative distance, which still beats blowing up.
 - A flight has blown up if it gains more energy than would lift it a millimetre, stops being a
   number, is still up after two minutes, or lands an impossible 2,147 km away or more. The search
   learns nothing from it.
-- Trials aren't limited to what the computer can bear.
-- Without `--workers`, there's a worker for each core, but at most one for every 32 flights in a
-  generation (trials times throws), rounded up. That doesn't lower a number from `--workers`.
-- There are never more workers than trials, or than 1,024, though a larger `--workers` is accepted.
-  "Bred by" counts those that were started. If there are more workers than cores, they take turns on
-  the cores' threads, and each still has its own copy.
-- The first worker that's ready for a generation starts it for everyone, unless the time limit has
-  been reached. A generation that has started is finished.
-- When time runs out after N generations, the champion and its file are those of `--generations N`,
-  and `fly` shows N. `breed`'s heading comes first, so it has the number that was asked for.
+- Equal scores rank by trial number, lowest first, and so do flights that blew up. The champion is
+  the best design of any generation, without slips, and keeps its title in a tie.
+
+Breeding:
+- A seed is a whole number from 0 to 2^64 - 1. It chooses the ancestor, which is generation 0, as
+  well as every perturbation. Generations and trials each go from 1 to 2^32 - 1, whether or not the
+  computer can bear them.
+- If there are more workers than cores, they take turns on the cores' threads, and each still has
+  its own copy. The first that's ready for a generation starts it for everyone, unless the time limit
+  has been reached.
+
+What's printed:
+- Standard output only depends on the workers or the clock through the number of generations that
+  fit in a time limit. `breed`'s heading comes first, so it has the number that was asked for.
 - The count in "Time ran out" has commas, as the heading's does: "after 1,234 generations". A printed
   command has none, and always has just `-g`, `-t` and `-n`, in that order.
-- Standard output only depends on the workers or the clock through the number of generations that
-  fit in a time limit. The number of workers and the time taken go to standard error.
-- Looking ahead at `--save` also refuses a file that I may not replace, a link that can't be followed
-  and a name that can't be a file's, such as "new/". It lets a full, busy or failing disk pass, since
-  that may be over by the end, and it doesn't open a pipe or a device.
-- The champion is printed before it's saved, so a save that fails at the end still shows it.
+- "Take most care" names the worst of twenty flights, which move each slipping feature alone, down
+  and then up by its whole reach, kept in range. A blow-up is worst, and a tie goes to the earliest.
+- `fly --throws` changes neither the check nor the exit code, and adds nothing after a mismatch.
+  After a match's command it adds its "Over" line, even for the file's own number, and "Take most
+  care" unless that's been shown.
+
+Files:
+- Looking ahead at `--save` also refuses a read-only file, a link that can't be followed and a name
+  that can't be a file's, such as "new/". It lets a full, busy or failing disk pass, since that may
+  be over by the end, and it doesn't open a pipe or a device.
 - Lost output doesn't stop a save. If the output's reader leaves, as `head` does, `breed --save`
   finishes, saves and exits with 141, while a plain `breed` exits with 141 at its next line. Output
   that's lost another way, as on a full disk, exits with 101. A failed save's 3 comes before either.
-- "Take most care" names the worst of twenty flights, which move each slipping feature alone, down
-  and then up by its whole reach, kept in range. A blow-up is worst, and a tie goes to the earliest.
-- A file only has "throws" if there were several, and one without it means 1.
-- `fly` refuses a file that's over 1 MB, lacks any other member or has "throws" out of range or null,
-  and a design that has an unknown feature or one out of range. A distance of null means that a
-  throw blew up.
-- `fly` checks the score with the file's own throws, and doesn't check the seed. After a match it
-  says so, with the command for the file's own settings. `--throws` changes none of that, nor the exit
-  code, and adds nothing after a mismatch. After the command it adds its "Over" line, even for the
-  file's own number, and "Take most care" unless that's been shown.
+- A file only has "throws" if there were several, and one without it means 1. A distance of null
+  means that a throw blew up.
+- `fly` refuses a file that's over 1 MB, lacks any other member, has "throws" out of range or null,
+  or has a champion that was born after its last generation. It also refuses a design that has an
+  unknown feature, one out of range or a fraction of a nose fold.
