@@ -5,9 +5,9 @@
 // more trials. That can't change a champion, since a trial's score doesn't depend on who flies it.
 import tasks
 import ./design { lanes }
-import ./pedigree { Recipe }
 import ./ranking { Report }
-import ./team { Trials, report_due }
+import ./recipe { Recipe, Trials }
+import ./team { report_due }
 
 // A run of trial numbers.
 pub data Share { start: Size, size: Size }

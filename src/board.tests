@@ -2,7 +2,9 @@ import ./ranking { report_of, trial_of }
 
 fn sizes(board: Board) -> List<Size> { board.threads.map(thread => thread.share.size) }
 
-fn recipe_of(trials: Int) -> Recipe { Recipe { seed: 1, generations: 1, trials: u32(trials) } }
+fn recipe_of(trials: Int) -> Recipe {
+  Recipe { seed: 1, generations: 1, trials: u32(trials), throws: 1 }
+}
 
 fn new_board(trials: Int, threads: Size) -> Board {
   Board.new(recipe_of(trials), threads, Clock.monotonic())

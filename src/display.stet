@@ -6,9 +6,9 @@ import ./design { Design, Feature }
 import ./evolution { Champion }
 import ./flight { Flight, Score }
 import ./hand { Mistake }
-import ./pedigree { Recipe }
 import ./pictures
 import ./ranking
+import ./recipe { Recipe }
 
 type Metres = Decimal(3)
 

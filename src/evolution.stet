@@ -3,8 +3,9 @@
 import random
 import ./design { Design, Designs, Feature, ValueRows, Values, feature_count, lanes }
 import ./flight { Score }
-import ./hand { Throws }
+import ./hand
 import ./ranking { Report, score_of, trial_of }
+import ./recipe { Throws }
 
 // A feature's spread starts at this share of its range, and never grows past it.
 const widest_spread = 0.2
@@ -22,7 +23,7 @@ pub type Replica {
   pub readonly champion: Champion,
 }
 
-pub fn Replica.new(seed: u64, throws: Throws = 1) -> Replica {
+pub fn Replica.new(seed: u64, throws: Throws) -> Replica {
   claim result.generation == 0 and result.champion.generation == 0
   claim result.champion.score == hand.score_due(result.champion.design, throws)
 

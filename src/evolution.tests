@@ -24,7 +24,7 @@ test "nearby seeds, generations and trials share no perturbation" {
 }
 
 test "the search closes in on whatever scores best" {
-  var replica = Replica.new(each(1, 2, 3))
+  var replica = Replica.new(each(1, 2, 3), throws: 1)
   for _ in 0..80 {
     replica = replica.learned(reports_by(replica, 40, design => {
       miss = (design.get(:dihedral) - 12.0).abs() + (design.get(:throw_angle) - 33.0).abs()
@@ -38,7 +38,7 @@ test "the search closes in on whatever scores best" {
 }
 
 test "the design moves by the best quarter's perturbations, weighted by rank" {
-  before = Replica.new(5)
+  before = Replica.new(5, throws: 1)
   after = before.learned(List.filled_by(8, trial => report_of(u32(trial), :landed(trial))))
   for i, feature in Feature.all {
     step = 2.0 / 3.0 * perturbation(5, 1, 7)[i] + 1.0 / 3.0 * perturbation(5, 1, 6)[i]
@@ -48,19 +48,19 @@ test "the design moves by the best quarter's perturbations, weighted by rank" {
 }
 
 test "in a tie, the title goes to the first trial of the earliest generation" {
-  start = Replica.new(1)
+  start = Replica.new(1, throws: 1)
   tied = reports_by(start, 9, _ => :landed(500_000)).reversed()
   expect start.learned(tied).learned(tied).champion
     == Champion { design: start.trial_design(0), score: :landed(500_000), generation: 1 }
 }
 
 test "a generation in which every flight blows up changes nothing" {
-  start = Replica.new(1)
+  start = Replica.new(1, throws: 1)
   expect start.learned(reports_by(start, 9, _ => :blew_up)) == Replica { ..start, generation: 1 }
 }
 
 test "designs that are made in lanes are the plain ones" (seed: u64, first: u32) {
-  replica = Replica.new(seed)
+  replica = Replica.new(seed, throws: 1)
   designs = replica.trial_designs(first)
   for lane in 0..lanes {
     plain = replica.trial_design(Int(first) + lane)
@@ -91,7 +91,7 @@ test "the sums are the plain ones, however many flights landed" (seed: u64, coun
     report_of(u32(trial), if trial < landed / 2 { :landed(rng.below(50)) } else { :blew_up })
   }))
 
-  replica = Replica.new(seed)
+  replica = Replica.new(seed, throws: 1)
   (shift, widening) = replica.weighted_sums(ranked)
   (plain_shift, plain_widening) = plain_sums(replica, ranked)
   expect shift.map(x => x.bits()) == plain_shift.map(x => x.bits())

@@ -1,6 +1,6 @@
+import ./recipe { Recipe }
 import ./samples { Defect, Dials, altered, dialed, glider, spoiled }
 import ./team
-import ./pedigree { Recipe }
 
 fn metres_flown(plane: Plane) -> F64 {
   :landed(millimetres) = fly(plane).score else panic("the flight blew up")
@@ -67,7 +67,8 @@ test "every design lands, and never climbs higher than its throw allows" (dials:
 
 // Evolution is better than any random test at finding a simulation's errors.
 test "a bred champion loses energy all the way, and flies as far in finer steps" {
-  bred = team.breed(Recipe { seed: each(1, 2, 42), generations: 12, trials: 32 }, 1, 1, _ => {})
+  recipe = Recipe { seed: each(1, 2, 42), generations: 12, trials: 32, throws: 1 }
+  bred = team.breed(recipe, 1, 1, _ => {})
   thrown = Plane.thrown(bred[0].champion.design)
 
   var plane = copy thrown

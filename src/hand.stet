@@ -2,8 +2,7 @@
 import ./design { Design, Feature, ThrowNumber, most_throws, slip_of }
 import ./flight { Plane, Score, impossible_distance }
 import ./ranking
-
-pub type Throws = Int where 1 <= it <= most_throws
+import ./recipe { Throws }
 
 // This is what a design scores: the mean of its throws, each counted once.
 pub spec fn score_due(design: Design, throws: Throws) -> Score {

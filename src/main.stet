@@ -10,11 +10,12 @@ import io
 import system
 import ./display
 import ./flight { Plane }
-import ./hand { Throws }
+import ./hand
 import ./output
-import ./pedigree { Generations, Pedigree, Recipe }
+import ./pedigree { Pedigree }
+import ./recipe { Generations, Recipe, Throws, Trials }
 import ./saving
-import ./team { Trials, Workers, bred_alone, is_earned, is_unbeaten }
+import ./team { Workers, bred_alone, is_earned, is_unbeaten }
 
 // A saved champion takes under a thousandth of this.
 const most_file_bytes = 1_000_000

@@ -2,13 +2,8 @@
 import json { Json }
 import ./design { Design, Feature, feature_count }
 import ./evolution { Champion }
-import ./hand { Throws }
-import ./team { Trials }
+import ./recipe { Generations, Recipe, Throws, Trials }
 
-pub type Generations = Int where 1 <= it <= 4_294_967_295
-
-// These are all that a champion depends on.
-pub data Recipe { seed: u64, generations: Generations, trials: Trials, throws: Throws = 1 }
 pub data Pedigree { recipe: Recipe, champion: Champion }
 
 // JSON writes a float with enough digits to read back the same bits. A flight that blew up has a

@@ -4,11 +4,11 @@ import ./samples { altered, glider }
 
 fn saved_glider() -> Text {
   champion = Champion { design: glider(), score: :landed(70_000), generation: 2 }
-  Pedigree { recipe: Recipe { seed: 1, generations: 3, trials: 4 }, champion }.to_json()
+  Pedigree { recipe: Recipe { seed: 1, generations: 3, trials: 4, throws: 1 }, champion }.to_json()
 }
 
 test "a champion reads back to the last bit" (recipe: Recipe, trial: u16, score: Score) {
-  design = Replica.new(recipe.seed).trial_design(trial)
+  design = Replica.new(recipe.seed, throws: 1).trial_design(trial)
   original = Pedigree {
     recipe,
     champion: Champion { design, score, generation: recipe.generations },
@@ -22,7 +22,11 @@ test "a champion reads back to the last bit" (recipe: Recipe, trial: u16, score:
 test "a zero keeps its sign, and the smallest float isn't lost" {
   design = altered(glider(), :clip_mass, each(-0.0, F64.from_bits(1)))
   champion = Champion { design, score: :blew_up, generation: 0 }
-  saved = Pedigree { recipe: Recipe { seed: 1, generations: 1, trials: 1 }, champion }.to_json()
+  saved = Pedigree {
+    recipe: Recipe { seed: 1, generations: 1, trials: 1, throws: 1 },
+    champion,
+  }.to_json()
+
   expect Pedigree.from_json(saved).champion.design.get(:clip_mass).bits()
     == design.get(:clip_mass).bits()
 }

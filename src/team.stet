@@ -10,14 +10,12 @@ import ./design { Lane, ThrowNumber, lanes }
 import ./evolution { Champion, Replica }
 import ./flight { Plane, Score }
 import ./formation { Formation }
-import ./hand { Throws }
-import ./pedigree { Recipe }
+import ./hand
 import ./ranking { Report, is_report_of, report_of }
+import ./recipe { Recipe, Throws, Trials }
 import ./squadron { Hangar }
 import ./timer { Starts, Timer }
 
-// The number of designs in each generation. A trial's number has to fit in a u32.
-pub type Trials = Int where 1 <= it <= 4_294_967_295
 pub type Workers = Int where it >= 1
 
 // Every worker learns from all of the trials, so with many more a generation can dwarf a time

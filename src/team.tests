@@ -33,9 +33,9 @@ test "every worker keeps up with the plain version" (
   workers: Few,
   core_count: Few,
 ) {
-  var plain = Replica.new(seed)
+  var plain = Replica.new(seed, throws: 1)
   for generations in 1..=2 {
-    recipe = Recipe { seed, generations: u32(generations), trials: u32(trials) }
+    recipe = Recipe { seed, generations: u32(generations), trials: u32(trials), throws: 1 }
     copies = breed(recipe, Int(workers), Int(core_count), _ => {})
     plain = plain_generation(plain, trials)
     expect copies.size == min(workers, trials)
@@ -48,9 +48,13 @@ test "every worker keeps up with the plain version" (
 test "shares of every size keep up with the plain version" {
   set_time_limit(120s)
   (trials, workers, core_count) = each((33, 2, 2), (70, 7, 1), (200, 5, 2), (300, 1, 1))
-  start = Replica.new(7)
-  copies =
-    breed(Recipe { seed: 7, generations: 2, trials: u32(trials) }, workers, core_count, _ => {})
+  start = Replica.new(7, throws: 1)
+  copies = breed(
+    Recipe { seed: 7, generations: 2, trials: u32(trials), throws: 1 },
+    workers,
+    core_count,
+    _ => {},
+  )
   expect copies.size == workers
   expect_plain_copies(copies, plain_generation(plain_generation(start, trials), trials))
 }
@@ -89,7 +93,7 @@ test "the very last trial gets its own throws" {
 }
 
 test "the champion flies its score again, and no trial went farther" (seed: u64, trials: Few) {
-  recipe = Recipe { seed, generations: 2, trials: u32(trials) }
+  recipe = Recipe { seed, generations: 2, trials: u32(trials), throws: 1 }
   var crew = Crew.new(recipe, 1), reports = List<Report>()
   for _ in 0..2 {
     var flown = List<Report>.filled(trials, 0)
@@ -104,10 +108,10 @@ test "the champion flies its score again, and no trial went farther" (seed: u64,
 }
 
 test "the order in which the threads run changes nothing" {
-  start = Replica.new(3)
+  start = Replica.new(3, throws: 1)
   plain = plain_generation(plain_generation(plain_generation(start, 4), 4), 4)
   simulate(only: [], () => {
-    copies = breed(Recipe { seed: 3, generations: 3, trials: 4 }, 4, 3, _ => {})
+    copies = breed(Recipe { seed: 3, generations: 3, trials: 4, throws: 1 }, 4, 3, _ => {})
     expect copies.size == 4
     expect_plain_copies(copies, plain)
   })
@@ -117,7 +121,7 @@ test "the order in which the threads run changes nothing" {
 // which generation it's from, and the threads take different times, so their shares keep changing.
 test "in any order, each thread gets all of each generation's reports" {
   (trials, threads) = each((3, 3), (70, 2), (100, 4))
-  recipe = Recipe { seed: 1, generations: 3, trials: u32(trials) }
+  recipe = Recipe { seed: 1, generations: 3, trials: u32(trials), throws: 1 }
   simulate(only: [], () => {
     with Notices = Board.new(recipe, threads, Clock.monotonic()) {
       cores.each(threads, thread => {
@@ -162,7 +166,7 @@ test "a search ends with the generation in which its time ran out" {
 
 // One thread is ready for generation 2 at once, and another only after the deadline.
 test "in any order, a late thread flies the generation that another started in time" {
-  recipe = Recipe { seed: 3, generations: 9, trials: 4 }
+  recipe = Recipe { seed: 3, generations: 9, trials: 4, throws: 1 }
   plain = plain_search(recipe, 2)
   simulate(only: [], () => {
     sim.set_max_delay(10ms)
@@ -173,13 +177,18 @@ test "in any order, a late thread flies the generation that another started in t
 }
 
 test "there are never more workers than trials" {
-  expect breed(Recipe { seed: 1, generations: 1, trials: 5 }, Int.max_value(), 4, _ => {}).size == 5
+  expect breed(
+    Recipe { seed: 1, generations: 1, trials: 5, throws: 1 },
+    Int.max_value(),
+    4,
+    _ => {},
+  ).size == 5
 }
 
 test "there are as many workers as were asked for, up to the trials and to 1,024" {
   set_time_limit(120s)
   (trials, workers) = (each(1023, 1025), each(1022, 1024, 1025, Int.max_value()))
-  recipe = Recipe { seed: 1, generations: 1, trials }
+  recipe = Recipe { seed: 1, generations: 1, trials, throws: 1 }
   copies = breed(recipe, workers, 3, _ => {})
   expect copies.size == min(min(workers, trials), 1024)
   expect_plain_copies(copies, plain_search(recipe, 1))
