@@ -22,7 +22,8 @@ test "only folds are rounded" {
   expect not Feature.dihedral.allows(F64.nan())
 }
 
-// These are the ticket's reaches and strides, in the features' order.
+// These are the reaches and strides, in the features' order. Shared champions depend on them, so
+// they're written out again here, where a change to `slip_of` can't change them too.
 const reaches = [0, 1, 2, 1, 1, 2, 1, 1, 1, 0, 2, 3]
 const strides = [0, 69, 39, 60, 81, 28, 114, 92, 101, 0, 22, 49]
 

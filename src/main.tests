@@ -464,13 +464,13 @@ fn paste(stdout: Str) -> Text {
   read_file("pasted") else panic("it wasn't saved")
 }
 
-type Few = u8 where 1 <= it <= 3
+type UpToThree = u8 where 1 <= it <= 3
 
 test "pasting a timed run's command breeds its champion" (
   seed: u64,
-  trials: Few,
-  throws: Few,
-  limit: Few,
+  trials: UpToThree,
+  throws: UpToThree,
+  limit: UpToThree,
 ) with scenarios {
   scenarios.run(slow_main, autostart: false, () => {
     arguments = "{seed} -g 4294967295 -t {trials} -n {throws} -l {5 * limit}"
@@ -514,10 +514,10 @@ test "fly's command has every digit of the seed, and the file's own throws" with
 test "pasting fly's command breeds the file's champion, unless its seed was changed" (
   seed: u64,
   claimed_seed: u64?,
-  generations: Few,
-  trials: Few,
-  throws: Few,
-  shown_throws: Few,
+  generations: UpToThree,
+  trials: UpToThree,
+  throws: UpToThree,
+  shown_throws: UpToThree,
 ) with scenarios {
   with_tool(() => {
     expect run_command("breed {seed} -g {generations} -t {trials} -n {throws} -s real").exit_code

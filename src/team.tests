@@ -1,27 +1,8 @@
 import sim
 import tasks
-import ./design { Design }
+import ./plain { plain_report, plain_score, plain_search }
 
-type Few = u8 where 1 <= it <= 12
-
-// The plain version has one copy of the design, and flies one plane at a time.
-fn plain_generation(replica: Replica, trials: Size, throws: Throws = 1) -> Replica {
-  replica.learned(List.filled_by(trials, trial => plain_report(replica, trial, throws)))
-}
-
-fn plain_report(replica: Replica, trial: Size, throws: Throws) -> Report {
-  report_of(u32(trial), plain_score(replica.trial_design(trial), throws))
-}
-
-fn plain_score(design: Design, throws: Throws) -> Score {
-  var total = 0
-  for k in 0..throws {
-    :landed(millimetres) = flight.fly(Plane.thrown(design.slipped(k))).score else return :blew_up
-    total += millimetres
-  }
-
-  :landed(total.floor_div(throws))
-}
+type UpToTwelve = u8 where 1 <= it <= 12
 
 fn expect_plain_copies(copies: [Replica], plain: Replica) {
   expect copies.all(replica => replica.bits() == plain.bits() and replica == plain)
@@ -29,17 +10,15 @@ fn expect_plain_copies(copies: [Replica], plain: Replica) {
 
 test "every worker keeps up with the plain version" (
   seed: u64,
-  trials: Few,
-  workers: Few,
-  core_count: Few,
+  trials: UpToTwelve,
+  workers: UpToTwelve,
+  core_count: UpToTwelve,
 ) {
-  var plain = Replica.new(seed, throws: 1)
   for generations in 1..=2 {
     recipe = Recipe { seed, generations: u32(generations), trials: u32(trials), throws: 1 }
     copies = breed(recipe, Int(workers), Int(core_count), _ => {})
-    plain = plain_generation(plain, trials)
     expect copies.size == min(workers, trials)
-    expect_plain_copies(copies, plain)
+    expect_plain_copies(copies, plain_search(recipe))
   }
 }
 
@@ -48,15 +27,10 @@ test "every worker keeps up with the plain version" (
 test "shares of every size keep up with the plain version" {
   set_time_limit(120s)
   (trials, workers, core_count) = each((33, 2, 2), (70, 7, 1), (200, 5, 2), (300, 1, 1))
-  start = Replica.new(7, throws: 1)
-  copies = breed(
-    Recipe { seed: 7, generations: 2, trials: u32(trials), throws: 1 },
-    workers,
-    core_count,
-    _ => {},
-  )
+  recipe = Recipe { seed: 7, generations: 2, trials, throws: 1 }
+  copies = breed(recipe, workers, core_count, _ => {})
   expect copies.size == workers
-  expect_plain_copies(copies, plain_generation(plain_generation(start, trials), trials))
+  expect_plain_copies(copies, plain_search(recipe))
 }
 
 // A trial's throws may share a formation with others', fill one exactly, or spill over several.
@@ -66,17 +40,17 @@ test "with several throws, every worker keeps up with the plain version" {
     each((19, 2, 1, 1), (11, 3, 4, 2), (5, 16, 5, 3), (18, 17, 2, 1), (2, 256, 2, 2))
   start = Replica.new(7, throws)
   expect start.champion.score == plain_score(start.champion.design, throws)
-  copies = breed(Recipe { seed: 7, generations: 2, trials, throws }, workers, core_count, _ => {})
+  recipe = Recipe { seed: 7, generations: 2, trials, throws }
+  copies = breed(recipe, workers, core_count, _ => {})
   expect copies.size == workers
-  plain = plain_generation(plain_generation(start, trials, throws), trials, throws)
-  expect_plain_copies(copies, plain)
+  expect_plain_copies(copies, plain_search(recipe))
 }
 
 test "a share has the plain reports, however it's cut into batches" (
   seed: u64,
   start: u16,
-  throws: Few,
-  spare: Few,
+  throws: UpToTwelve,
+  spare: UpToTwelve,
 ) {
   crew = Crew.new(Recipe { seed, generations: 1, trials: 100_000, throws: Int(throws) }, 2)
   var reports = List<Report>.filled(5, 0)
@@ -92,7 +66,10 @@ test "the very last trial gets its own throws" {
   expect reports == [plain_report(crew.workers[0], trials - 1, throws)]
 }
 
-test "the champion flies its score again, and no trial went farther" (seed: u64, trials: Few) {
+test "the champion flies its score again, and no trial went farther" (
+  seed: u64,
+  trials: UpToTwelve,
+) {
   recipe = Recipe { seed, generations: 2, trials: u32(trials), throws: 1 }
   var crew = Crew.new(recipe, 1), reports = List<Report>()
   for _ in 0..2 {
@@ -108,10 +85,10 @@ test "the champion flies its score again, and no trial went farther" (seed: u64,
 }
 
 test "the order in which the threads run changes nothing" {
-  start = Replica.new(3, throws: 1)
-  plain = plain_generation(plain_generation(plain_generation(start, 4), 4), 4)
+  recipe = Recipe { seed: 3, generations: 3, trials: 4, throws: 1 }
+  plain = plain_search(recipe)
   simulate(only: [], () => {
-    copies = breed(Recipe { seed: 3, generations: 3, trials: 4, throws: 1 }, 4, 3, _ => {})
+    copies = breed(recipe, 4, 3, _ => {})
     expect copies.size == 4
     expect_plain_copies(copies, plain)
   })
@@ -142,15 +119,6 @@ test "in any order, each thread gets all of each generation's reports" {
   })
 }
 
-fn plain_search(recipe: Recipe, generations: Size) -> Replica {
-  var plain = Replica.new(recipe.seed, recipe.throws)
-  for _ in 0..generations {
-    plain = plain_generation(plain, recipe.trials, recipe.throws)
-  }
-
-  plain
-}
-
 // Flying takes no time in a test, so this makes each generation last a second.
 fn take_a_second(replica: Replica) {
   if replica.generation > 0 { _ = tasks.sleep(1s) }
@@ -161,13 +129,13 @@ test "a search ends with the generation in which its time ran out" {
   recipe = Recipe { seed: 3, generations: 4, trials: 4, throws: 2 }
   copies = breed(recipe, 2, 1, take_a_second, Clock.monotonic() + limit)
   expect copies.size == 2
-  expect_plain_copies(copies, plain_search(recipe, finished))
+  expect_plain_copies(copies, plain_search(Recipe { ..recipe, generations: finished }))
 }
 
 // One thread is ready for generation 2 at once, and another only after the deadline.
 test "in any order, a late thread flies the generation that another started in time" {
   recipe = Recipe { seed: 3, generations: 9, trials: 4, throws: 1 }
-  plain = plain_search(recipe, 2)
+  plain = plain_search(Recipe { ..recipe, generations: 2 })
   simulate(only: [], () => {
     sim.set_max_delay(10ms)
     copies = breed(recipe, 4, 3, take_a_second, Clock.monotonic() + 500ms)
@@ -176,22 +144,13 @@ test "in any order, a late thread flies the generation that another started in t
   })
 }
 
-test "there are never more workers than trials" {
-  expect breed(
-    Recipe { seed: 1, generations: 1, trials: 5, throws: 1 },
-    Int.max_value(),
-    4,
-    _ => {},
-  ).size == 5
-}
-
 test "there are as many workers as were asked for, up to the trials and to 1,024" {
   set_time_limit(120s)
   (trials, workers) = (each(1023, 1025), each(1022, 1024, 1025, Int.max_value()))
   recipe = Recipe { seed: 1, generations: 1, trials, throws: 1 }
   copies = breed(recipe, workers, 3, _ => {})
   expect copies.size == min(min(workers, trials), 1024)
-  expect_plain_copies(copies, plain_search(recipe, 1))
+  expect_plain_copies(copies, plain_search(recipe))
 }
 
 expect next_patience(most_patience, 1us) == most_patience
