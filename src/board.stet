@@ -4,10 +4,10 @@
 // a generation lasts as long as its slowest share. So a thread that has been reporting sooner gets
 // more trials. That can't change a champion, since a trial's score doesn't depend on who flies it.
 import tasks
+import ./alone { report_due }
 import ./design { lanes }
 import ./ranking { Report }
 import ./recipe { Recipe, Trials }
-import ./team { report_due }
 
 // A run of trial numbers.
 pub data Share { start: Size, size: Size }

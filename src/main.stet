@@ -8,6 +8,7 @@ import cli
 import cores
 import io
 import system
+import ./alone { bred_alone, is_earned, is_unbeaten }
 import ./display
 import ./flight { Plane }
 import ./hand
@@ -15,7 +16,7 @@ import ./output
 import ./pedigree { Pedigree }
 import ./recipe { Generations, Recipe, Throws, Trials }
 import ./saving
-import ./team { Workers, bred_alone, is_earned, is_unbeaten }
+import ./team { Workers }
 
 // A saved champion takes under a thousandth of this.
 const most_file_bytes = 1_000_000
@@ -127,10 +128,7 @@ fn breed(seed: u64, options: Breed) -> u8 {
 spec fn is_due(bred: Pedigree, seed: u64, options: Breed) -> Bool {
   generations = bred.recipe.generations
   bred.recipe == Recipe { seed, generations, trials: options.trials, throws: options.throws }
-    and identical(
-      bred.champion,
-      bred_alone(seed, options.trials, options.throws, generations).champion,
-    )
+    and identical(bred.champion, bred_alone(bred.recipe, generations).champion)
     and generations <= options.generations
     and (generations == options.generations or options.time_limit is not none)
 }
@@ -139,20 +137,11 @@ spec fn is_due(bred: Pedigree, seed: u64, options: Breed) -> Bool {
 // recipe breeds the same champion with no time limit.
 fn evolve(recipe: Recipe, workers: Workers?, time_limit: Seconds?, is_saving: Bool) -> Pedigree {
   // The right side doesn't mention the workers, so their number can't matter.
-  claim identical(
-    result.champion,
-    bred_alone(recipe.seed, recipe.trials, recipe.throws, result.recipe.generations).champion,
-  )
+  claim identical(result.champion, bred_alone(result.recipe, result.recipe.generations).champion)
   claim result.recipe == Recipe { ..recipe, generations: result.recipe.generations }
   claim result.champion.generation <= result.recipe.generations <= recipe.generations
   claim is_earned(result.champion, recipe.throws)
-  claim is_unbeaten(
-    result.champion,
-    recipe.seed,
-    recipe.trials,
-    recipe.throws,
-    u32(result.recipe.generations),
-  )
+  claim is_unbeaten(result.champion, recipe, u32(result.recipe.generations))
 
   // Unless it's told how many, it asks for just enough workers to take 32 flights each, or for one
   // on every core if that's fewer.
@@ -215,7 +204,8 @@ fn evolve(recipe: Recipe, workers: Workers?, time_limit: Seconds?, is_saving: Bo
 
   seconds = (Clock.monotonic() - start).float_seconds()
   io.print_error("Bred by {copies.size.with_noun("worker", "workers")} in {seconds.to_fixed(2)} s")
-  proof team.the_champion_is_deserved(recipe.seed, recipe.trials, recipe.throws, u32(finished))
+  proof alone.the_champion_is_deserved(recipe, u32(finished))
+  proof alone.fewer_generations_begin_alike(recipe, bred, u32(finished))
   Pedigree { recipe: bred, champion }
 }
 

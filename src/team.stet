@@ -5,14 +5,15 @@
 // take turns. In each generation a thread flies its share, posts its reports on the board, waits
 // for everyone else's, and learns from them all.
 import cores
+import ./alone { bred_alone, report_due, reports_alone }
 import ./board { Board, Notices, Posting, Share, are_due }
 import ./design { Lane, ThrowNumber, lanes }
-import ./evolution { Champion, Replica }
+import ./evolution { Replica }
 import ./flight { Plane, Score }
 import ./formation { Formation }
 import ./hand
-import ./ranking { Report, is_report_of, report_of }
-import ./recipe { Recipe, Throws, Trials }
+import ./ranking { Report, report_of }
+import ./recipe { Recipe, Throws }
 import ./squadron { Hangar }
 import ./timer { Starts, Timer }
 
@@ -43,9 +44,7 @@ type Crew { recipe: Recipe, generation: Size, workers: List<Replica> } where wor
   claim @generation <= @recipe.generations
   // Each copy is, to the last bit, the one that a single copy would be. So all of them agree, on
   // this thread and on every other.
-  claim every replica in @workers {
-    identical(replica, bred_alone(@recipe.seed, @recipe.trials, @recipe.throws, @generation))
-  }
+  claim every replica in @workers { identical(replica, bred_alone(@recipe, @generation)) }
 
 // The crews as the search ends.
 type Finishers { crews: List<Crew> = [] }
@@ -54,95 +53,6 @@ fn Finishers.add(edit self, crew: Crew) { @crews.push(crew) }
 fn Finishers.all(self) -> List<Crew> { @crews }
 
 locked port Finish = Finishers { add, all }
-
-// Flying each of the champion's throws again gives its score.
-pub spec fn is_earned(champion: Champion, throws: Throws) -> Bool {
-  champion.score == hand.score_due(champion.design, throws)
-}
-
-// Neither the ancestor nor any trial of these generations scored more, and if any of them landed
-// every throw then so did the champion.
-pub spec fn is_unbeaten(
-  champion: Champion,
-  seed: u64,
-  trials: Trials,
-  throws: Throws,
-  generations: u32,
-) -> Bool {
-  ancestor = Replica.new(seed, throws).champion.design
-  reaches(champion.score, hand.score_due(ancestor, throws)) and every finished in 0..generations {
-    every trial in 0..trials {
-      reaches(
-        champion.score,
-        score_alone(bred_alone(seed, trials, throws, finished), trial, throws),
-      )
-    }
-  }
-}
-
-spec fn reaches(ours: Score, theirs: Score) -> Bool {
-  if theirs is :landed(distance) { ours is :landed(farthest) and farthest >= distance }
-}
-
-pub proof fn the_champion_is_deserved(seed: u64, trials: Trials, throws: Throws, generations: u32) {
-  spec bred = bred_alone(seed, trials, throws, generations)
-
-  decreases generations
-
-  claim bred.champion.generation <= generations
-  claim is_earned(bred.champion, throws)
-  claim is_unbeaten(bred.champion, seed, trials, throws, generations)
-
-  if generations > 0 {
-    the_champion_is_deserved(seed, trials, throws, generations - 1)
-    a_generation_is_judged_fairly(bred_alone(seed, trials, throws, generations - 1), trials, throws)
-  }
-}
-
-proof fn a_generation_is_judged_fairly(before: Replica, trials: Trials, throws: Throws) {
-  spec reports = reports_alone(before, trials, throws)
-  spec champion = before.learned(reports).champion
-
-  require before.generation < u32.max_value(), is_earned(before.champion, throws)
-
-  claim is_earned(champion, throws) and reaches(champion.score, before.champion.score)
-  claim every trial in 0..trials { reaches(champion.score, score_alone(before, trial, throws)) }
-
-  prove every trial in 0..trials {
-    is_report_of(reports[trial], trial, score_alone(before, trial, throws))
-  }
-}
-
-// This is the search with no workers and no vectors: one copy, which flies every throw in turn.
-pub spec fn bred_alone(seed: u64, trials: Trials, throws: Throws, generations: Int) -> Replica {
-  require generations <= u32.max_value()
-  claim result.generation == max(generations, 0)
-
-  if generations <= 0 { return Replica.new(seed, throws) }
-  before = bred_alone(seed, trials, throws, generations - 1)
-  before.learned(reports_alone(before, trials, throws))
-}
-
-pub spec fn reports_alone(replica: Replica, trials: Trials, throws: Throws) -> [Report] {
-  range_list(0, trials).map(trial => report_alone(replica, trial, throws))
-}
-
-pub spec fn report_alone(replica: Replica, trial: Size, throws: Throws) -> Report {
-  report_of(u32(trial), score_alone(replica, trial, throws))
-}
-
-spec fn score_alone(replica: Replica, trial: Size, throws: Throws) -> Score {
-  hand.score_due(replica.trial_design(trial), throws)
-}
-
-// The first generation is number 1.
-pub spec fn report_due(recipe: Recipe, generation: Int, trial: Int) -> Report {
-  opaque
-
-  if not (1 <= generation <= recipe.generations and 0 <= trial < recipe.trials) { return 0 }
-  before = bred_alone(recipe.seed, recipe.trials, recipe.throws, generation - 1)
-  report_alone(before, trial, recipe.throws)
-}
 
 // This is for when nobody has said how many workers to use.
 pub fn usual_workers(recipe: Recipe, core_count: Workers) -> Workers {
@@ -160,9 +70,7 @@ pub fn breed(
   deadline: MonotonicTime? = none,
 ) -> List<Replica> {
   claim result.size >= 1 and 1 <= result[0].generation <= recipe.generations
-  claim every replica in result {
-    identical(replica, bred_alone(recipe.seed, recipe.trials, recipe.throws, result[0].generation))
-  }
+  claim every replica in result { identical(replica, bred_alone(recipe, result[0].generation)) }
 
   // Only a deadline that has come can cut the search short.
   claim result[0].generation == recipe.generations
@@ -209,9 +117,7 @@ pub fn breed(
 
   var copies = List<Replica>()
   for i, crew in crews {
-    invariant every replica in copies {
-      identical(replica, bred_alone(recipe.seed, recipe.trials, recipe.throws, finished))
-    }
+    invariant every replica in copies { identical(replica, bred_alone(recipe, finished)) }
 
     invariant if i > 0 { finished <= recipe.generations }
 
@@ -355,7 +261,7 @@ fn Crew.learn(edit self, edit reports: [Report]) {
   proved require reports.size == @recipe.trials and are_due(reports, @recipe, @generation + 1, 0)
 
   spec before = @workers[0]
-  prove reports == reports_alone(before, @recipe.trials, @recipe.throws)
+  prove reports == reports_alone(before, @recipe)
   ranking.rank_in_place(edit reports)
   @workers = @workers.map(replica => replica.learned_from_ranking(reports))
   @generation += 1
