@@ -6,6 +6,9 @@ import ./flight { Plane, Score }
 import ./ranking { Report, report_of }
 import ./recipe { Recipe, Throws }
 
+// The plain version is slow, so a count that a test draws for it is small.
+pub type UpToTwelve = u8 where 1 <= it <= 12
+
 pub fn plain_search(recipe: Recipe) -> Replica {
   var replica = Replica.new(recipe.seed, recipe.throws)
   for _ in 0..recipe.generations {

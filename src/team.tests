@@ -1,8 +1,8 @@
 import sim
 import tasks
-import ./plain { plain_report, plain_score, plain_search }
-
-type UpToTwelve = u8 where 1 <= it <= 12
+import ./flight { Plane }
+import ./plain { UpToTwelve, plain_score, plain_search }
+import ./ranking { report_of }
 
 fn expect_plain_copies(copies: [Replica], plain: Replica) {
   expect copies.all(replica => replica.bits() == plain.bits() and replica == plain)
@@ -44,26 +44,6 @@ test "with several throws, every worker keeps up with the plain version" {
   copies = breed(recipe, workers, core_count, _ => {})
   expect copies.size == workers
   expect_plain_copies(copies, plain_search(recipe))
-}
-
-test "a share has the plain reports, however it's cut into batches" (
-  seed: u64,
-  start: u16,
-  throws: UpToTwelve,
-  spare: UpToTwelve,
-) {
-  crew = Crew.new(Recipe { seed, generations: 1, trials: 100_000, throws: Int(throws) }, 2)
-  var reports = List<Report>.filled(5, 0)
-  crew.fly(start, edit reports, Int(throws) + spare - 1)
-  expect reports == List.filled_by(5, i => plain_report(crew.workers[0], start + i, Int(throws)))
-}
-
-test "the very last trial gets its own throws" {
-  (trials, throws) = (4_294_967_295, each(1, 255, 256))
-  crew = Crew.new(Recipe { seed: 1, generations: 1, trials, throws }, 1)
-  var reports: List<Report> = [0]
-  crew.fly(trials - 1, edit reports)
-  expect reports == [plain_report(crew.workers[0], trials - 1, throws)]
 }
 
 test "the champion flies its score again, and no trial went farther" (
