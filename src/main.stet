@@ -12,11 +12,12 @@ import ./alone { bred_alone, is_earned, is_unbeaten }
 import ./display
 import ./flight { Plane }
 import ./hand
+import ./hiring { Workers }
 import ./output
 import ./pedigree { Pedigree }
 import ./recipe { Generations, Recipe, Throws, Trials }
 import ./saving
-import ./team { Workers }
+import ./team
 
 // A saved champion takes under a thousandth of this.
 const most_file_bytes = 1_000_000
@@ -179,7 +180,7 @@ fn evolve(recipe: Recipe, workers: Workers?, time_limit: Seconds?, is_saving: Bo
   deadline = time_limit.map(limit => start + Duration.from_seconds(limit))
   output.print("{display.heading(recipe)}\n", is_saving)
   core_count = cores.count()
-  wanted = workers else team.usual_workers(recipe, core_count)
+  wanted = workers else hiring.usual_workers(recipe, core_count)
   copies = team.breed(recipe, wanted, core_count, replica => {
     if display.is_milestone(replica.generation)
         or replica.generation == 0

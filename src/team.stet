@@ -9,22 +9,11 @@ import ./alone { bred_alone }
 import ./board { Board, Notices }
 import ./crew { Crew }
 import ./evolution { Replica }
+import ./hiring { Workers }
 import ./ranking { Report }
 import ./recipe { Recipe }
 import ./timer { Starts, Timer }
 import ./waiting { exchange, most_patience }
-
-pub type Workers = Int where it >= 1
-
-// Every worker learns from all of the trials, so with many more a generation can dwarf a time
-// limit.
-const most_workers = 1024
-
-type Hired = Int where 1 <= it <= most_workers
-
-// Threads wait for one another after every generation. On a busy computer, that takes longer than
-// sharing so few flights saves.
-const flights_per_worker = 32
 
 // The crews as the search ends.
 type Finishers { crews: List<Crew> = [] }
@@ -34,14 +23,9 @@ fn Finishers.all(self) -> List<Crew> { @crews }
 
 locked port Finish = Finishers { add, all }
 
-// This is for when nobody has said how many workers to use.
-pub fn usual_workers(recipe: Recipe, core_count: Workers) -> Workers {
-  min(core_count, (recipe.trials * recipe.throws).ceil_div(flights_per_worker))
-}
-
 // Returns each worker's copy as the search ends. One worker shows its own to `watch`, at the start
-// and as each generation ends. There are no more workers than trials, or than `most_workers`. Once
-// the deadline has passed, no generation starts but the first.
+// and as each generation ends. Fewer workers may be hired than were asked for. Once the deadline
+// has passed, no generation starts but the first.
 pub fn breed(
   recipe: Recipe,
   workers: Workers,
@@ -56,7 +40,7 @@ pub fn breed(
   claim result[0].generation == recipe.generations
     or (deadline is some(end) and any Clock.monotonic() returned now { now >= end })
 
-  hired: Hired = min(min(workers, recipe.trials), most_workers)
+  hired = hiring.hired_workers(recipe, workers)
   threads = min(hired, core_count)
   notices = Board.new(recipe, threads, Clock.monotonic())
   crews = with Notices = take notices, Starts = Timer.new(deadline), Finish = Finishers {} {
