@@ -8,6 +8,8 @@ import server/scenarios {
 
 fn with_tool(scene: fn()) { scenarios.run(main, autostart: false, scene) }
 
+fn read_saved(path: Str) -> Text { read_file(path) else panic("it wasn't saved") }
+
 // Looking ahead lets a full disk pass, so the save fails at the end.
 fn fill_disk() {
   main_host().edit_disk(disk => { disk.free_bytes = 0 })
@@ -61,21 +63,27 @@ fn verdict(settings: Str) -> Text {
     + "  aeroplane breed {settings}\n"
 }
 
+// What `fly` prints for the file of a run that finished its generations: the run's own heading and
+// portrait, without the progress between them, and then the verdict.
+fn fly_output(bred: CommandResult, settings: Str) -> Text {
+  heading = bred.stdout.cut('\n').0
+  portrait = bred.stdout.cut_text("Champion").1 else panic("no champion was printed")
+  "{heading}\n\nChampion{portrait}{verdict(settings)}"
+}
+
 test "a saved champion flies its recorded score" (seed: u64, more: u8) with scenarios {
   with_tool(() => {
     settings = "{seed} -g 2 -t 5 -n {1 + more % 4}"
     bred = run_command("breed {settings} --save champion")
-    flown = run_command("fly champion")
-    portrait = bred.stdout.cut_text("Champion").1 else panic("no champion was printed")
-    expect flown.exit_code == 0
-    expect flown.stdout.ends_with("{portrait}{verdict(settings)}")
+    stdout = fly_output(bred, settings)
+    expect run_command("fly champion") == CommandResult { exit_code: 0, stdout }
   })
 }
 
 test "a record that the plane can't match is exposed" with scenarios {
   with_tool(() => {
     expect run_command("breed 7 -g 2 -t 5 --save champion").exit_code == 0
-    var boast = Pedigree.from_json(read_file("champion") else panic("it wasn't saved"))
+    var boast = Pedigree.from_json(read_saved("champion"))
     earned = display.distance(boast.champion.score)
     boast.champion.score = :landed(99_000)
     write_file("boast", boast.to_json())
@@ -88,7 +96,7 @@ test "a record that the plane can't match is exposed" with scenarios {
 test "a file with no distance is a bad file, and not a false record" with scenarios {
   with_tool(() => {
     expect run_command("breed 7 -g 2 -t 5 --save champion").exit_code == 0
-    saved = read_file("champion") else panic("it wasn't saved")
+    saved = read_saved("champion")
     write_file("damaged", saved.replace("distance_mm", "distance_m"))
     refusal = run_command("fly damaged")
     expect refusal.exit_code == 2 and refusal.stdout == ""
@@ -100,7 +108,7 @@ test "a file with no distance is a bad file, and not a false record" with scenar
 test "a champion's file can have a megabyte, and no more" with scenarios {
   with_tool(() => {
     expect run_command("breed 7 -g 2 -t 5 --save champion").exit_code == 0
-    saved = read_file("champion") else panic("it wasn't saved")
+    saved = read_saved("champion")
     for (size, exit_code) in [(1_000_000, 0), (1_000_001, 2)] {
       write_file("padded", saved.pad_end(size))
       expect run_command("fly padded").exit_code == exit_code
@@ -253,12 +261,10 @@ test "a champion of several throws is bred, saved and flown again" with scenario
   with_tool(() => {
     bred = run_command("breed 7 -g 3 -t 8 --throws 4 -w {each(1, 3)} -s hand")
     expect bred.exit_code == 0 and bred.stdout.bytes == four_throws_output
-    saved = read_file("hand") else panic("it wasn't saved")
+    saved = read_saved("hand")
     expect saved.contains(`"throws": 4,`) and saved.contains(`"distance_mm": 27598,`)
 
-    portrait = bred.stdout.cut_text("Champion").1 else panic("no champion was printed")
-    stdout = "Seed 7: 3 generations of 8 trials, 4 throws each\n\nChampion{portrait}"
-      + verdict("7 -g 3 -t 8 -n 4")
+    stdout = fly_output(bred, "7 -g 3 -t 8 -n 4")
     expect run_command("fly hand") == CommandResult { exit_code: 0, stdout }
     expect run_command("fly hand --throws 256") == CommandResult {
       exit_code: 0,
@@ -312,10 +318,8 @@ test "a time limit that isn't reached changes nothing" with scenarios {
     }
 
     plain = run_command("breed 11 -g 7 -t 21 -n 4 -s plain")
-    expect read_file("timed") == read_file("plain")
-    portrait = plain.stdout.cut_text("Champion").1 else panic("no champion was printed")
-    stdout = "Seed 11: 7 generations of 21 trials, 4 throws each\n\nChampion{portrait}"
-      + verdict("11 -g 7 -t 21 -n 4")
+    expect plain.stdout.bytes == seed_11_output and read_file("timed") == read_file("plain")
+    stdout = fly_output(plain, "11 -g 7 -t 21 -n 4")
     expect run_command("fly timed") == CommandResult { exit_code: 0, stdout }
   })
 }
@@ -352,7 +356,7 @@ test "a run that's out of time shows and saves what fewer generations would" wit
     while not counts.has(4) {
       limit += 1
       timed = run_command("breed 7 -g 4 -t 3 -w 1 -l {limit} -s timed")
-      saved = read_file("timed") else panic("it wasn't saved")
+      saved = read_saved("timed")
       finished = Pedigree.from_json(saved).recipe.generations
       counts.push_unique(finished)
 
@@ -461,7 +465,7 @@ fn paste(stdout: Str) -> Text {
   commands = stdout.lines().filter_map(line => line.strip_prefix("  aeroplane "))
   expect commands.size == 1
   expect run_command("{commands[0]} -s pasted").exit_code == 0
-  read_file("pasted") else panic("it wasn't saved")
+  read_saved("pasted")
 }
 
 type UpToThree = u8 where 1 <= it <= 3
@@ -503,9 +507,7 @@ test "fly's command has every digit of the seed, and the file's own throws" with
     expect bred.exit_code == 0 and bred.stdout.bytes == big_seed_output
     expect bred.stderr.contains("by 1 worker ")
 
-    portrait = bred.stdout.cut_text("Champion").1 else panic("no champion was printed")
-    stdout = "Seed 12345678901234567891: 3 generations of 16 trials, 2 throws each\n\n"
-      + "Champion{portrait}{verdict(settings)}"
+    stdout = fly_output(bred, settings)
       + "\nOver 5 throws it averaged 30.160 m, from 29.493 m to 30.774 m.\n"
     expect run_command("fly planes/big.json -n 5") == CommandResult { exit_code: 0, stdout }
   })
@@ -522,7 +524,7 @@ test "pasting fly's command breeds the file's champion, unless its seed was chan
   with_tool(() => {
     expect run_command("breed {seed} -g {generations} -t {trials} -n {throws} -s real").exit_code
       == 0
-    var sent = Pedigree.from_json(read_file("real") else panic("it wasn't saved"))
+    var sent = Pedigree.from_json(read_saved("real"))
     sent.recipe.seed = claimed_seed else seed
     write_file("sent", sent.to_json())
     again = Pedigree.from_json(paste(run_command("fly sent -n {shown_throws}").stdout))
