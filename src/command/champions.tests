@@ -44,3 +44,17 @@ test "throws that don't fill whole vectors breed the champion that they should" 
     expect bred.exit_code == 0 and bred.stdout.bytes == seventeen_throws_output
   })
 }
+
+const most_throws_output: [u8] = embed "../../test/seed-0-throws-256.out"
+
+test "a champion of the most throws is bred, and flown again in as many" with scenarios {
+  set_time_limit(120s)
+  with_tool(() => {
+    settings = "0 -g 50 -t 3 -n 256"
+    bred = run_command("breed {settings} -s zero")
+    expect bred.exit_code == 0 and bred.stdout.bytes == most_throws_output
+    stdout = fly_output(bred, settings)
+      + "\nOver 256 throws it averaged 32.486 m, from 28.729 m to 34.099 m.\n"
+    expect run_command("fly zero -n 256") == CommandResult { exit_code: 0, stdout }
+  })
+}

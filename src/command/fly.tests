@@ -116,6 +116,32 @@ test "a record that the plane can't match is exposed" with scenarios {
   })
 }
 
+const seed_5_file = """
+  \{
+    "seed": 5, "generations": 4, "trials": 12, "born_in_generation": 4, "distance_mm": 33895,
+    "design": \{
+      "nose_folds": 4.0, "fold_depth": 28.0, "corner_folds": 76.54580997570405,
+      "keel_depth": 28.20937143659252, "winglet_height": 30.0, "dihedral": 11.974842605757846,
+      "nose_droop": 13.165814187363496, "elevator_depth": 22.879556652646535,
+      "elevator_angle": 25.970708461654905, "clip_mass": 0.8095305937805588,
+      "clip_position": 35.75888584012641, "throw_angle": 6.784764328075313
+    }
+  }
+  """
+
+const mismatch_output: [u8] = embed "../../test/mismatch.out"
+
+test "a record that's a millimetre out, or says that it blew up, is exposed" with scenarios {
+  (distance, options, recorded) =
+    each(("33896", " -n 8", "33.896 m"), ("null", "", "no distance (it blew up)"))
+  with_tool(() => {
+    write_file("wrong", seed_5_file.replace("33895", distance))
+    flown = run_command("fly wrong{options}")
+    expect flown.exit_code == 1 and flown.stdout.bytes == mismatch_output
+    expect flown.stderr == "aeroplane: it flew 33.895 m, but its record says {recorded}\n"
+  })
+}
+
 fn old_file_with_throws(throws: Int) -> Text {
   old_file.replace(`"trials": 512,`, "\"trials\": 512, \"throws\": {throws},")
 }
@@ -165,6 +191,18 @@ test "a file whose throws are out of range is a bad file" with scenarios {
     refusal = run_command("fly bad -n 16")
     expect refusal.exit_code == 2 and refusal.stdout == ""
     expect refusal.stderr.contains("isn't a saved champion") and refusal.stderr.contains("1 to 256")
+  })
+}
+
+test "half a fold, or a birth after the last generation, makes a bad file" with scenarios {
+  (good, bad, message) = each(
+    (`"nose_folds": 4.0`, `"nose_folds": 2.5`, "nose_folds"),
+    (`"born_in_generation": 4`, `"born_in_generation": 5`, "born"),
+  )
+  with_tool(() => {
+    write_file("bad", seed_5_file.replace(good, bad))
+    refusal = run_command("fly bad")
+    expect refusal.exit_code == 2 and refusal.stdout == "" and refusal.stderr.contains(message)
   })
 }
 

@@ -2,9 +2,14 @@
 import server/scenarios { run_command, write_file }
 import ../main { old_file, with_tool }
 
-test "the smallest run and the largest seed work" with scenarios {
+const largest_seed_output: [u8] = embed "../../test/largest-seed.out"
+
+test "the smallest run and the largest seed work, and a larger seed is refused" with scenarios {
   with_tool(() => {
-    expect run_command("breed 18446744073709551615 -g 1 -t 1").exit_code == 0
+    bred = run_command("breed 18446744073709551615 -g 1 -t 1")
+    expect bred.exit_code == 0 and bred.stdout.bytes == largest_seed_output
+    refusal = run_command("breed 18446744073709551616")
+    expect refusal.exit_code == 2 and refusal.stdout == "" and refusal.stderr.contains("SEED")
   })
 }
 
