@@ -13,7 +13,7 @@ import ./display
 import ./flight { Plane }
 import ./hand
 import ./hiring { Workers }
-import ./output
+import ./output { Printer }
 import ./pedigree { Pedigree }
 import ./recipe { Generations, Recipe, Throws, Trials }
 import ./saving
@@ -90,7 +90,7 @@ fn breed(seed: u64, options: Breed) -> u8 {
     }
   }
 
-  claim if saving.look_ahead failed { result == 3 and output.print never called }
+  claim if saving.look_ahead failed { result == 3 and Printer.print never called }
 
   if options.save is some(file) {
     saving.look_ahead(file.path()) catch e {
@@ -105,15 +105,15 @@ fn breed(seed: u64, options: Breed) -> u8 {
     throws: options.throws,
   }
 
-  is_saving = options.save is not none
-  pedigree = evolve(recipe, options.workers, options.time_limit, is_saving)
+  printer = Printer { is_saving: options.save is not none }
+  pedigree = evolve(recipe, options.workers, options.time_limit, printer)
   flown = flight.fly(Plane.thrown(pedigree.champion.design))
   scores = hand.throw_all(pedigree.champion.design, recipe.throws)
   if hand.mean(scores) != pedigree.champion.score {
     panic("the champion didn't fly its score again")
   }
 
-  output.print("\n{display.portrait(pedigree.champion, flown, scores)}", is_saving)
+  printer.print("\n{display.portrait(pedigree.champion, flown, scores)}")
   if options.save is some(file) {
     saving.save(file.path(), pedigree) catch e {
       return report_error(3, "the champion wasn't saved: {e}")
@@ -136,7 +136,7 @@ spec fn is_due(bred: Pedigree, seed: u64, options: Breed) -> Bool {
 
 // Prints its progress as it goes. The pedigree has the generations that were finished, so that its
 // recipe breeds the same champion with no time limit.
-fn evolve(recipe: Recipe, workers: Workers?, time_limit: Seconds?, is_saving: Bool) -> Pedigree {
+fn evolve(recipe: Recipe, workers: Workers?, time_limit: Seconds?, printer: Printer) -> Pedigree {
   // The right side doesn't mention the workers, so their number can't matter.
   claim identical(result.champion, bred_alone(result.recipe, result.recipe.generations).champion)
   claim result.recipe == Recipe { ..recipe, generations: result.recipe.generations }
@@ -178,14 +178,14 @@ fn evolve(recipe: Recipe, workers: Workers?, time_limit: Seconds?, is_saving: Bo
 
   start = Clock.monotonic()
   deadline = time_limit.map(limit => start + Duration.from_seconds(limit))
-  output.print("{display.heading(recipe)}\n", is_saving)
+  printer.print("{display.heading(recipe)}\n")
   core_count = cores.count()
   wanted = workers else hiring.usual_workers(recipe, core_count)
   copies = team.breed(recipe, wanted, core_count, replica => {
     if display.is_milestone(replica.generation)
         or replica.generation == 0
         or replica.generation == recipe.generations {
-      output.print(display.progress(replica.generation, replica.champion.score), is_saving)
+      printer.print(display.progress(replica.generation, replica.champion.score))
     }
   }, deadline)
 
@@ -197,10 +197,10 @@ fn evolve(recipe: Recipe, workers: Workers?, time_limit: Seconds?, is_saving: Bo
   bred = Recipe { ..recipe, generations: finished }
   if finished < recipe.generations {
     if not display.is_milestone(finished) {
-      output.print(display.progress(finished, champion.score), is_saving)
+      printer.print(display.progress(finished, champion.score))
     }
 
-    output.print("\n{display.time_ran_out(bred)}", is_saving)
+    printer.print("\n{display.time_ran_out(bred)}")
   }
 
   seconds = (Clock.monotonic() - start).float_seconds()

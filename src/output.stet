@@ -15,8 +15,10 @@ default Losses = FirstError {}
 
 // An ordinary print ends the program once its reader has left, as `head` does. While there's a
 // champion to save, a line that can't be written is only noted, for `first_loss`.
-pub fn print(line: Str, is_saving: Bool) {
-  if not is_saving { return Console.print(line) }
+pub data Printer { is_saving: Bool }
+
+pub fn Printer.print(self, line: Str) {
+  if not @is_saving { return Console.print(line) }
   io.write_stdout("{line}\n") catch e { Losses.note(e) }
 }
 
