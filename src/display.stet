@@ -26,13 +26,19 @@ pub fn heading(recipe: Recipe) -> Text {
 }
 
 // Progress is shown at generations 1, 2, 5, 10, 20, 50 and so on, since it's quickest at first.
-pub fn is_milestone(generation: Size) -> Bool {
+fn is_milestone(generation: Size) -> Bool {
   var leading = generation
   while leading >= 10 and leading % 10 == 0 { leading /= 10 }
   leading is 1 | 2 | 5
 }
 
-pub fn progress(generation: Size, best: Score) -> Text {
+// Returns this generation's line, if one is due. The ancestor and the milestones get theirs as they
+// pass. Any generation may turn out to be the last, so that gets its line once the search is over,
+// unless it has had one.
+pub fn progress(generation: Size, best: Score, is_over: Bool) -> Text? {
+  is_shown_in_passing = generation == 0 or is_milestone(generation)
+  is_due = if is_over { not is_shown_in_passing } else { is_shown_in_passing }
+  if not is_due { return none }
   label = if generation == 0 { "ancestor" } else { "generation {generation}" }
   "  {label.pad_end(17)} {distance(best).pad_start(9)}"
 }

@@ -4,6 +4,13 @@ expect distance(:landed(71_050)) == "71.050 m"
 expect distance(:landed(-7)) == "-0.007 m"
 expect List.filled_by(250, n => n).filter(n => is_milestone(n)) == [1, 2, 5, 10, 20, 50, 100, 200]
 
+test "the last generation gets one line, whether or not it's a milestone" {
+  last = each(1..=21)
+  in_passing = progress(last, :landed(5), is_over: false)
+  at_the_end = progress(last, :landed(5), is_over: true)
+  expect (in_passing is none) != (at_the_end is none)
+}
+
 test "the fingerprint notices the last bit of any feature" {
   feature = each(Feature.all.filter(feature => not feature.is_whole))
   nudged = glider().get(feature).nextafter((feature.low + feature.high) / 2.0)

@@ -10,6 +10,7 @@ import io
 import system
 import ./alone { bred_alone, is_earned, is_unbeaten }
 import ./display
+import ./evolution { Replica }
 import ./flight { Plane }
 import ./hand
 import ./hiring { Workers }
@@ -182,32 +183,28 @@ fn evolve(recipe: Recipe, workers: Workers?, time_limit: Seconds?, printer: Prin
   core_count = cores.count()
   wanted = workers else hiring.usual_workers(recipe, core_count)
   copies = team.breed(recipe, wanted, core_count, replica => {
-    if display.is_milestone(replica.generation)
-        or replica.generation == 0
-        or replica.generation == recipe.generations {
-      printer.print(display.progress(replica.generation, replica.champion.score))
-    }
+    show_progress(printer, replica, is_over: false)
   }, deadline)
 
   if not copies.all(replica => replica == copies[0] and replica.bits() == copies[0].bits()) {
     panic("the workers' copies disagree")
   }
 
+  show_progress(printer, copies[0], is_over: true)
   (finished, champion) = (copies[0].generation, copies[0].champion)
   bred = Recipe { ..recipe, generations: finished }
-  if finished < recipe.generations {
-    if not display.is_milestone(finished) {
-      printer.print(display.progress(finished, champion.score))
-    }
-
-    printer.print("\n{display.time_ran_out(bred)}")
-  }
+  if finished < recipe.generations { printer.print("\n{display.time_ran_out(bred)}") }
 
   seconds = (Clock.monotonic() - start).float_seconds()
   io.print_error("Bred by {copies.size.with_noun("worker", "workers")} in {seconds.to_fixed(2)} s")
   proof alone.the_champion_is_deserved(recipe, u32(finished))
   proof alone.fewer_generations_begin_alike(recipe, bred, u32(finished))
   Pedigree { recipe: bred, champion }
+}
+
+fn show_progress(printer: Printer, replica: Replica, is_over: Bool) {
+  line = display.progress(replica.generation, replica.champion.score, is_over) else return
+  printer.print(line)
 }
 
 fn fly(file: cli.File, options: Fly) -> u8 {
