@@ -6,6 +6,7 @@ import ./design { Design, Feature }
 import ./evolution { Champion }
 import ./flight { Flight, Score }
 import ./hand { Mistake }
+import ./pedigree { Pedigree }
 import ./pictures
 import ./ranking
 import ./recipe { Recipe }
@@ -49,6 +50,18 @@ pub fn time_ran_out(bred: Recipe) -> Text {
     + "To breed the same champion again:\n  {command(bred)}"
 }
 
+// This is `fly`'s verdict on a champion that flew its recorded score.
+pub fn score_matches(saved: Recipe) -> Text {
+  "That matches its recorded score.\n"
+    + "Only the score was checked. To check the seed, breed it again:\n  {command(saved)}"
+}
+
+// This is its verdict on one whose throws came to something else.
+pub fn score_differs(scores: [Score], recorded: Score) -> Text {
+  verb = if scores.size > 1 { "averaged" } else { "flew" }
+  "it {verb} {distance(hand.mean(scores))}, but its record says {distance(recorded)}"
+}
+
 // This is for pasting, so its numbers have no commas.
 pub fn command(recipe: Recipe) -> Text {
   Recipe { seed, generations, trials, throws } = recipe
@@ -75,16 +88,26 @@ pub fn portrait(champion: Champion, flown: Flight, scores: [Score]) -> Text {
 
   lines.push("")
   lines.append(flight_lines(flown))
-  if scores.size > 1 {
-    lines.push(average(scores))
-    lines.push(advice(hand.worst(hand.mistakes(champion.design))))
-  }
-
+  if has_summary(scores.size) { lines.push(summary(champion.design, scores, is_first: true)) }
   lines.join("\n")
 }
 
-// Sums up the scores of a design's throws.
-pub fn average(scores: [Score]) -> Text {
+// Shows how a champion does in another number of throws, below its portrait.
+pub fn other_throws(pedigree: Pedigree, scores: [Score]) -> Text {
+  summary(pedigree.champion.design, scores, is_first: not has_summary(pedigree.recipe.throws))
+}
+
+// A portrait of a single throw has said all that there is to say about it.
+fn has_summary(throws: Size) -> Bool { throws > 1 }
+
+// Sums up a design's throws. The advice is the same for any number of them, so only the first
+// summary has it.
+fn summary(design: Design, scores: [Score], is_first: Bool) -> Text {
+  if not is_first { return average(scores) }
+  "{average(scores)}\n{advice(hand.worst(hand.mistakes(design)))}"
+}
+
+fn average(scores: [Score]) -> Text {
   over = "Over {scores.size.with_noun("throw", "throws")}"
   mean = hand.mean(scores)
   if mean is :blew_up { return "{over} it blew up." }
@@ -94,7 +117,7 @@ pub fn average(scores: [Score]) -> Text {
   "{over} it averaged {distance(mean)}, from {distance(shortest)} to {distance(longest)}."
 }
 
-pub fn advice(worst: Mistake) -> Text {
+fn advice(worst: Mistake) -> Text {
   Mistake { feature, value, score } = worst
   "Take most care with the {feature.label}:"
     + " at {value.to_fixed(2)} {feature.unit} it flies {distance(score)}."

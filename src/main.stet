@@ -253,23 +253,13 @@ fn fly(file: cli.File, options: Fly) -> u8 {
   scores = hand.throw_all(design, pedigree.recipe.throws)
   Console.print("{display.heading(pedigree.recipe)}\n")
   Console.print(display.portrait(pedigree.champion, flight.fly(Plane.thrown(design)), scores))
-  (score, has_several) = (hand.mean(scores), scores.size > 1)
-  if score != recorded {
-    verb = if has_several { "averaged" } else { "flew" }
-    return report_error(
-      1,
-      "it {verb} {display.distance(score)}, but its record says {display.distance(recorded)}",
-    )
+  if hand.mean(scores) != recorded {
+    return report_error(1, display.score_differs(scores, recorded))
   }
 
-  Console.print("That matches its recorded score.")
-  Console.print("Only the score was checked. To check the seed, breed it again:")
-  Console.print("  {display.command(pedigree.recipe)}")
+  Console.print(display.score_matches(pedigree.recipe))
   if options.throws is some(throws) {
-    Console.print("\n{display.average(hand.throw_all(design, throws))}")
-    if not has_several {
-      Console.print(display.advice(hand.worst(hand.mistakes(design))))
-    }
+    Console.print("\n{display.other_throws(pedigree, hand.throw_all(design, throws))}")
   }
 
   0
