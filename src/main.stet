@@ -1,9 +1,6 @@
-// aeroplane breed SEED [--throws N] [--time-limit SECONDS] [--save FILE]
+// aeroplane breed SEED [--generations N] [--trials N] [--throws N] [--time-limit SECONDS]
+//                      [--workers N] [--save FILE]
 // aeroplane fly FILE [--throws N]
-//
-// It exits with 1 if a saved champion doesn't fly its recorded score, with 2 for a bad command line
-// or a file that can't be read, and with 3 if the champion can't be saved. Like any Stet program,
-// it exits with 141 if its output's reader has left, and with 101 if output was lost another way.
 import cli
 import cores
 import io
@@ -19,6 +16,17 @@ import ./pedigree { Pedigree }
 import ./recipe { Generations, Recipe, Throws, Trials }
 import ./saving
 import ./team
+
+// Stet itself also exits with 2 for a bad command line, 101 for a panic and 102 if memory runs out.
+// With nothing to save, it's Stet that notices lost output too, and it uses the same two codes.
+table Exit      | code: u8 {
+  success       | 0
+  score_differs | 1
+  bad_file      | 2
+  not_saved     | 3
+  output_lost   | 101
+  reader_left   | 141
+}
 
 // A saved champion takes under a thousandth of this.
 const most_file_bytes = 1_000_000
@@ -95,7 +103,7 @@ fn breed(seed: u64, options: Breed) -> u8 {
 
   if options.save is some(file) {
     saving.look_ahead(file.path()) catch e {
-      return report_error(3, "the champion can't be saved: {e}")
+      return report_error(:not_saved, "the champion can't be saved: {e}")
     }
   }
 
@@ -117,12 +125,13 @@ fn breed(seed: u64, options: Breed) -> u8 {
   printer.print("\n{display.portrait(pedigree.champion, flown, scores)}")
   if options.save is some(file) {
     saving.save(file.path(), pedigree) catch e {
-      return report_error(3, "the champion wasn't saved: {e}")
+      return report_error(:not_saved, "the champion wasn't saved: {e}")
     }
   }
 
-  loss = output.first_loss() else return 0
-  if loss.reason is :closed { 141 } else { report_error(101, "output was lost: {loss}") }
+  loss = output.first_loss() else return Exit.success.code
+  if loss.reason is :closed { return Exit.reader_left.code }
+  report_error(:output_lost, "output was lost: {loss}")
 }
 
 // Its own recipe breeds its champion. That's the recipe that was asked for, except that a time
@@ -244,9 +253,9 @@ fn fly(file: cli.File, options: Fly) -> u8 {
   claim never uses files except [io.read]
   claim before io.read(_, max_bytes) { 0 <= max_bytes <= 10_000_000 }
 
-  text = io.read(file.path(), most_file_bytes) catch e { return report_error(2, "{e}") }
+  text = io.read(file.path(), most_file_bytes) catch e { return report_error(:bad_file, "{e}") }
   pedigree = Pedigree.from_json(text) catch e {
-    return report_error(2, "{file.text()} isn't a saved champion: {e}")
+    return report_error(:bad_file, "{file.text()} isn't a saved champion: {e}")
   }
 
   (design, recorded) = (pedigree.champion.design, pedigree.champion.score)
@@ -254,7 +263,7 @@ fn fly(file: cli.File, options: Fly) -> u8 {
   Console.print("{display.heading(pedigree.recipe)}\n")
   Console.print(display.portrait(pedigree.champion, flight.fly(Plane.thrown(design)), scores))
   if hand.mean(scores) != recorded {
-    return report_error(1, display.score_differs(scores, recorded))
+    return report_error(:score_differs, display.score_differs(scores, recorded))
   }
 
   Console.print(display.score_matches(pedigree.recipe))
@@ -262,12 +271,12 @@ fn fly(file: cli.File, options: Fly) -> u8 {
     Console.print("\n{display.other_throws(pedigree, hand.throw_all(design, throws))}")
   }
 
-  0
+  Exit.success.code
 }
 
 // Prints the message on standard error, with any control characters escaped, and returns the code.
-fn report_error(exit_code: u8, message: Str) -> u8 {
-  io.report(exit_code, "aeroplane: {system.unquoted_line(message)}")
+fn report_error(exit: Exit, message: Str) -> u8 {
+  io.report(exit.code, "aeroplane: {system.unquoted_line(message)}")
 }
 
 fn main() -> u8 {
