@@ -98,6 +98,13 @@ pub inline fn Flyer.score(self) -> Score? {
 // Running these in order takes a plane that's aloft one step further.
 pub type Stage = speed | airflow | attack | stall | coefficients | forces | nose
 
+pub const stage_count = 7
+
+// This many of a step's first stages leave the plane where it is, and don't need its nose. So they
+// can overlap the end of the step before, and it does no harm to run them for a step that never
+// comes.
+pub const early_stages = 2
+
 // Each stage's function returns just the values that it changes, and this says where they go.
 pub spec fn Flyer.after(self, stage: Stage) -> Flyer {
   var now = @plane.motion, work = @work, ceiling = @ceiling
@@ -119,7 +126,11 @@ pub spec fn Flyer.after(self, stage: Stage) -> Flyer {
 pub spec fn Flyer.staged(self, stages: Int) -> Flyer {
   opaque
 
-  if stages <= 0 { self } else { @staged(stages - 1).after(Stage.all[(stages - 1) % 7]) }
+  if stages <= 0 {
+    self
+  } else {
+    @staged(stages - 1).after(Stage.all[(stages - 1) % stage_count])
+  }
 }
 
 // Returns the speed, and the new ceiling.
@@ -195,10 +206,9 @@ pub inline fn turn_nose(now: Motion<F32, u32>) -> (F32, F32) {
   (nose_x * shrink, nose_y * shrink)
 }
 
-// A burst doesn't change the score that's due. It may end with the first two stages of another
-// step.
+// A burst doesn't change the score that's due. It may end with the early stages of another step.
 pub proof fn a_burst_keeps_its_course(flyer: Flyer, steps: u16, stages: Int) {
-  require stages == 7 * steps or stages == 7 * steps + 2
+  require stages == stage_count * steps or stages == stage_count * steps + early_stages
 
   claim every due: Score {
     if flyer.is_bound_for(due) { flyer.staged(stages).counted(steps).is_bound_for(due) }

@@ -108,26 +108,34 @@ proof fn a_step_keeps_shadowing(flyer: Flyer, plain: Plane, uncounted: Int) {
   }
 }
 
-proof fn seven_stages_are_a_step(flyer: Flyer, steps: Int) {
+proof fn all_the_stages_are_a_step(flyer: Flyer, steps: Int) {
   require steps >= 0
 
-  claim identical(flyer.staged(7 * steps + 7), flyer.staged(7 * steps).stepped())
+  claim identical(
+    flyer.staged(stage_count * steps + stage_count),
+    flyer.staged(stage_count * steps).stepped(),
+  )
 
-  unfold flyer.staged(7 * steps + 7) 7
+  // The depth is `stage_count`, but has to be written as a number.
+  unfold flyer.staged(stage_count * steps + stage_count) 7
 }
 
 proof fn steps_keep_shadowing(flyer: Flyer, plain: Plane, steps: Int) {
   require steps >= 0, flyer.shadows(plain, 0)
   decreases steps
 
-  claim flyer.staged(7 * steps).shadows(plain.after(steps), steps)
+  claim flyer.staged(stage_count * steps).shadows(plain.after(steps), steps)
   claim identical(plain.after(steps).at_rest(), plain.at_rest())
 
   if steps > 0 {
     steps_keep_shadowing(flyer, plain, steps - 1)
-    seven_stages_are_a_step(flyer, steps - 1)
+    all_the_stages_are_a_step(flyer, steps - 1)
     one_step_more(plain, steps - 1)
-    a_step_keeps_shadowing(flyer.staged(7 * (steps - 1)), plain.after(steps - 1), steps - 1)
+    a_step_keeps_shadowing(
+      flyer.staged(stage_count * (steps - 1)),
+      plain.after(steps - 1),
+      steps - 1,
+    )
   }
 }
 
@@ -141,11 +149,14 @@ proof fn one_step_more(plain: Plane, steps: Int) {
 }
 
 proof fn a_burst_keeps_shadowing(flyer: Flyer, plain: Plane, steps: u16, stages: Int) {
-  require flyer.shadows(plain, 0), stages == 7 * steps or stages == 7 * steps + 2
+  require flyer.shadows(plain, 0),
+    stages == stage_count * steps or stages == stage_count * steps + early_stages
 
   claim flyer.staged(stages).counted(steps).shadows(plain.after(steps), 0)
   claim identical(plain.after(steps).at_rest(), plain.at_rest())
 
   steps_keep_shadowing(flyer, plain, steps)
-  if stages > 7 * steps { unfold flyer.staged(stages) 2 }
+
+  // The depth is `early_stages`.
+  if stages > stage_count * steps { unfold flyer.staged(stages) 2 }
 }

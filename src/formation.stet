@@ -3,7 +3,7 @@ import masks
 import ./airframe { Airframe }
 import ./design { Designs, Lane, lanes }
 import ./flight { Motion, Plane }
-import ./flyer { Flyer, Stage, Workings }
+import ./flyer { Flyer, Stage, Workings, stage_count }
 
 type Row = [F32; lanes]
 
@@ -235,7 +235,7 @@ pub proof fn no_stages(flyers: [Flyer], stages: Int) {
 
 pub proof fn the_next_stage(flyers: [Flyer], stages: Int, stage: Stage) {
   about all_after(all_staged(flyers, stages), stage)
-  claim if stages >= 0 and stages % 7 == Int(stage) {
+  claim if stages >= 0 and stages % stage_count == Int(stage) {
     identical(all_after(all_staged(flyers, stages), stage), all_staged(flyers, stages + 1))
   }
 }

@@ -1,5 +1,7 @@
 import ./samples { Dials, champion, dialed, glider, spoiled }
 
+expect Stage.all.size == flyer.stage_count
+
 fn bits(motion: Motion<F32, u32>) -> List<u32> {
   position = [motion.x, motion.height, motion.forward, motion.up].map(value => value.bits())
   position + [motion.nose_x, motion.nose_y, motion.pitch_rate].map(value => value.bits())

@@ -3,7 +3,7 @@ part squadron_proofs
 
 import ./design { lanes }
 import ./flight { Plane, Score }
-import ./flyer { Flyer, Stage, a_burst_keeps_its_course }
+import ./flyer { Flyer, Stage, a_burst_keeps_its_course, early_stages, stage_count }
 import ./formation { Formation, all_after, all_staged }
 
 // This many formations fit in a core's fastest cache.
@@ -15,9 +15,10 @@ const most_planes = 1 << 40
 
 // Between bursts of this many steps, planes that are down give up their seats to new ones.
 const burst_steps = 64
+const burst_stages = stage_count * burst_steps
 
 // A relay has one formation at each stage, though its first and last stage can share one.
-const least_for_relay = 6
+const least_for_relay = stage_count - 1
 
 type Position = Int where 0 <= it < most_formations
 type Formations = Int where 0 <= it <= most_formations
@@ -167,14 +168,17 @@ simd fn Squadron.fly_burst(edit self) -> [u16; most_formations] {
   }
 
   count = @in_use()
+  spec var stages = burst_stages
   match count {
     1 => @fly_few<1>()
     2 => @fly_few<2>()
-    _ if count < least_for_relay => @fly_abreast(count)
+    _ if count < least_for_relay => {
+      @fly_abreast(count)
+      spec stages += early_stages  // It has already begun the next step.
+    }
     else => @fly_relay(count)
   }
 
-  spec stages = 7 * burst_steps + if 3 <= count < least_for_relay or count == 0 { 2 } else { 0 }
   var stopped = [u16(0); most_formations]
   for position in 0..count { stopped[position] = @formations[position].audit(burst_steps) }
 
@@ -193,14 +197,14 @@ simd fn Squadron.fly_burst(edit self) -> [u16; most_formations] {
 // loop, seven formations are at seven different stages, and the core always has work that's ready.
 simd fn Squadron.fly_relay(edit self, count: Formations) {
   require count >= least_for_relay
-  claim every p in 0..count { @has_run(old self, p, 7 * burst_steps) }
+  claim every p in 0..count { @has_run(old self, p, burst_stages) }
 
   @start_relay()
 
   // These are the formations that the stages have just been run on, in the stages' order.
-  var at: [Position; 7] = [5, 4, 3, 2, 1, 0, 0]
+  var at: [Position; stage_count] = [5, 4, 3, 2, 1, 0, 0]
   spec var step = 0
-  for turn in 6..burst_steps * count {
+  for turn in stage_count - 1..burst_steps * count {
     invariant step >= 0 and turn == step * count + at[0] + 1
     invariant is_in_line(at, count)
     invariant every p in 0..count { @has_run(old self, p, relay_stages(count, step, at[0], p)) }
@@ -216,13 +220,16 @@ simd fn Squadron.fly_relay(edit self, count: Formations) {
 
   prove step == burst_steps - 1 and at[0] == count - 1
   @finish_relay(count)
-  prove every p in 0..count { @has_run(old self, p, 7 * burst_steps) } by {
+  prove every p in 0..count { @has_run(old self, p, burst_stages) } by {
     the_finish_ends_the_step((old self).formations[p].flyers(), burst_steps - 1, count - p)
   }
 }
 
+// Staggers the first formations, so that each is one stage behind the one before. Here and below
+// the stages are written out, since a call only compiles to one stage's code if its stage is a
+// constant.
 inline fn Squadron.start_relay(edit self) {
-  claim every p in 0..most_formations { @has_run(old self, p, max(6 - p, 0)) }
+  claim every p in 0..most_formations { @has_run(old self, p, max(stage_count - 1 - p, 0)) }
 
   prove every p in 0..most_formations { @has_run(old self, p, 0) }
   @run(:speed, 0, 6)
@@ -233,7 +240,7 @@ inline fn Squadron.start_relay(edit self) {
   @run(:forces, 0, 1)
 }
 
-inline fn Squadron.take_turn(edit self, at: [Position; 7]) {
+inline fn Squadron.take_turn(edit self, at: [Position; stage_count]) {
   claim every p in 0..most_formations {
     identical(@formations[p].flyers(), after_turn((old self).formations[p].flyers(), at, p))
   }
@@ -248,6 +255,7 @@ inline fn Squadron.take_turn(edit self, at: [Position; 7]) {
   @run_one(at[6], :nose)
 }
 
+// Runs the stages that the last formations still need to end their step.
 inline fn Squadron.finish_relay(edit self, count: Formations) {
   require count >= least_for_relay
   claim every p in 0..count {
@@ -262,14 +270,14 @@ inline fn Squadron.finish_relay(edit self, count: Formations) {
   @run(:nose, count - 6, count)
 }
 
-// With too few formations for a relay, they all go through the stages together. A step's first two
-// stages overlap the end of the one before, and only change the workings.
+// With too few formations for a relay, they all go through the stages together. A step's early
+// stages overlap the end of the one before, so a burst ends with those of one step more.
 simd fn Squadron.fly_abreast(edit self, count: Formations) {
-  claim every p in 0..count { @has_run(old self, p, 7 * burst_steps + 2) }
+  claim every p in 0..count { @has_run(old self, p, burst_stages + early_stages) }
 
   @run_both(:speed, :airflow, count)
   for step in 0..burst_steps {
-    invariant every p in 0..count { @has_run(old self, p, 7 * step + 2) }
+    invariant every p in 0..count { @has_run(old self, p, stage_count * step + early_stages) }
 
     @run_both(:attack, :stall, count)
     @run(:coefficients, 0, count)
@@ -281,13 +289,13 @@ simd fn Squadron.fly_abreast(edit self, count: Formations) {
 // One or two formations can't keep a core busy, so all that counts is the length of a step's chain.
 // It's shortest with local copies, which stay in registers.
 simd fn Squadron.fly_few<count>(edit self) {
-  claim every p in 0..count { @has_run(old self, p, 7 * burst_steps) }
+  claim every p in 0..count { @has_run(old self, p, burst_stages) }
 
   var few = [@formations[0]; count]
   for position in 1..count { few[position] = @formations[position] }
   for step in 0..burst_steps {
     invariant every p in 0..count {
-      identical(few[p].flyers(), all_staged(@formations[p].flyers(), 7 * step))
+      identical(few[p].flyers(), all_staged(@formations[p].flyers(), stage_count * step))
     }
 
     run_each(edit few, :speed)

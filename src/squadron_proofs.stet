@@ -54,9 +54,10 @@ spec fn after_if(is_run: Bool, flyers: [Flyer], stage: Stage) -> [Flyer] {
   if is_run { all_after(flyers, stage) } else { flyers }
 }
 
-// Each of the relay's formations is the one before the last, going round.
-spec fn is_in_line(at: [Position; 7], count: Int) -> Bool {
-  at[0] < count and every k in 1..6 {
+// Each of the relay's formations is the one before the last, going round. The last stage's is left
+// out, since it drops out of the line at the next turn.
+spec fn is_in_line(at: [Position; stage_count], count: Int) -> Bool {
+  at[0] < count and every k in 1..stage_count - 1 {
     at[k] == if at[0] >= k { at[0] - k } else { at[0] - k + count }
   }
 }
@@ -64,13 +65,13 @@ spec fn is_in_line(at: [Position; 7], count: Int) -> Bool {
 // Returns how many stages formation `p` has run, when `leader` has just begun this step.
 spec fn relay_stages(count: Int, step: Int, leader: Int, p: Int) -> Int {
   if p <= leader {
-    7 * step + min(leader - p + 1, 7)
+    stage_count * step + min(leader - p + 1, stage_count)
   } else {
-    7 * (step - 1) + min(leader + count - p + 1, 7)
+    stage_count * (step - 1) + min(leader + count - p + 1, stage_count)
   }
 }
 
-spec fn after_turn(flyers: [Flyer], at: [Position; 7], p: Int) -> [Flyer] {
+spec fn after_turn(flyers: [Flyer], at: [Position; stage_count], p: Int) -> [Flyer] {
   opaque
 
   var now = after_if(p == at[5], flyers, :forces)
@@ -86,17 +87,17 @@ proof fn a_turn_keeps_order(
   start: [Flyer],
   count: Int,
   step: Int,
-  was: [Position; 7],
-  at: [Position; 7],
+  was: [Position; stage_count],
+  at: [Position; stage_count],
   p: Int,
 ) {
   spec last_step = if at[0] == 0 { step - 1 } else { step }
   spec stages = relay_stages(count, last_step, was[0], p)
 
   require count >= least_for_relay, 0 <= p < count, is_in_line(was, count)
-  require last_step > 0 or (last_step == 0 and was[0] >= 5)
+  require last_step > 0 or (last_step == 0 and was[0] >= stage_count - 2)
   require at[0] == if was[0] + 1 < count { was[0] + 1 } else { 0 }
-  require every k in 1..7 { at[k] == was[k - 1] }
+  require every k in 1..stage_count { at[k] == was[k - 1] }
 
   claim identical(
     after_turn(all_staged(start, stages), at, p),
@@ -120,7 +121,7 @@ proof fn the_finish_ends_the_step(start: [Flyer], step: Int, begun: Int) {
   require step >= 0, begun >= 1
 
   claim identical(
-    after_finish(all_staged(start, 7 * step + min(begun, 7)), begun),
-    all_staged(start, 7 * step + 7),
+    after_finish(all_staged(start, stage_count * step + min(begun, stage_count)), begun),
+    all_staged(start, stage_count * step + stage_count),
   )
 }
