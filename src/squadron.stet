@@ -232,12 +232,12 @@ inline fn Squadron.start_relay(edit self) {
   claim every p in 0..most_formations { @has_run(old self, p, max(stage_count - 1 - p, 0)) }
 
   prove every p in 0..most_formations { @has_run(old self, p, 0) }
-  @run(:speed, 0, 6)
-  @run(:airflow, 0, 5)
-  @run(:attack, 0, 4)
-  @run(:stall, 0, 3)
-  @run(:coefficients, 0, 2)
-  @run(:forces, 0, 1)
+  @run_on_range(:speed, 0, 6)
+  @run_on_range(:airflow, 0, 5)
+  @run_on_range(:attack, 0, 4)
+  @run_on_range(:stall, 0, 3)
+  @run_on_range(:coefficients, 0, 2)
+  @run_on_range(:forces, 0, 1)
 }
 
 inline fn Squadron.take_turn(edit self, at: [Position; stage_count]) {
@@ -246,13 +246,13 @@ inline fn Squadron.take_turn(edit self, at: [Position; stage_count]) {
   }
 
   // Any order gives the same answers. This was the fastest, as it spreads out the divisions.
-  @run_one(at[5], :forces)
-  @run_one(at[3], :stall)
-  @run_one(at[4], :coefficients)
-  @run_one(at[0], :speed)
-  @run_one(at[2], :attack)
-  @run_one(at[1], :airflow)
-  @run_one(at[6], :nose)
+  @run_on_one(:forces, at[5])
+  @run_on_one(:stall, at[3])
+  @run_on_one(:coefficients, at[4])
+  @run_on_one(:speed, at[0])
+  @run_on_one(:attack, at[2])
+  @run_on_one(:airflow, at[1])
+  @run_on_one(:nose, at[6])
 }
 
 // Runs the stages that the last formations still need to end their step.
@@ -262,12 +262,12 @@ inline fn Squadron.finish_relay(edit self, count: Formations) {
     identical(@formations[p].flyers(), after_finish((old self).formations[p].flyers(), count - p))
   }
 
-  @run(:airflow, count - 1, count)
-  @run(:attack, count - 2, count)
-  @run(:stall, count - 3, count)
-  @run(:coefficients, count - 4, count)
-  @run(:forces, count - 5, count)
-  @run(:nose, count - 6, count)
+  @run_on_range(:airflow, count - 1, count)
+  @run_on_range(:attack, count - 2, count)
+  @run_on_range(:stall, count - 3, count)
+  @run_on_range(:coefficients, count - 4, count)
+  @run_on_range(:forces, count - 5, count)
+  @run_on_range(:nose, count - 6, count)
 }
 
 // With too few formations for a relay, they all go through the stages together. A step's early
@@ -275,14 +275,14 @@ inline fn Squadron.finish_relay(edit self, count: Formations) {
 simd fn Squadron.fly_abreast(edit self, count: Formations) {
   claim every p in 0..count { @has_run(old self, p, burst_stages + early_stages) }
 
-  @run_both(:speed, :airflow, count)
+  @run_two_stages(:speed, :airflow, count)
   for step in 0..burst_steps {
     invariant every p in 0..count { @has_run(old self, p, stage_count * step + early_stages) }
 
-    @run_both(:attack, :stall, count)
-    @run(:coefficients, 0, count)
-    @run_both(:forces, :speed, count)
-    @run_both(:airflow, :nose, count)
+    @run_two_stages(:attack, :stall, count)
+    @run_on_range(:coefficients, 0, count)
+    @run_two_stages(:forces, :speed, count)
+    @run_two_stages(:airflow, :nose, count)
   }
 }
 
@@ -298,38 +298,21 @@ simd fn Squadron.fly_few<count>(edit self) {
       identical(few[p].flyers(), all_staged(@formations[p].flyers(), stage_count * step))
     }
 
-    run_each(edit few, :speed)
-    run_each(edit few, :airflow)
-    run_each(edit few, :attack)
-    run_each(edit few, :stall)
-    run_each(edit few, :coefficients)
-    run_each(edit few, :forces)
-    run_each(edit few, :nose)
+    run_on_copies(:speed, edit few)
+    run_on_copies(:airflow, edit few)
+    run_on_copies(:attack, edit few)
+    run_on_copies(:stall, edit few)
+    run_on_copies(:coefficients, edit few)
+    run_on_copies(:forces, edit few)
+    run_on_copies(:nose, edit few)
   }
 
   for position in 0..count { @formations[position] = few[position] }
 }
 
-inline fn run_each<count>(edit few: [Formation; count], stage: Stage) {
-  claim every p in 0..count {
-    identical(few[p].flyers(), all_after((old few)[p].flyers(), stage))
-  }
-
-  for position in 0..count { few[position].run(stage) }
-}
-
-inline fn Squadron.run_one(edit self, position: Position, stage: Stage) {
-  claim every p in 0..most_formations {
-    identical(
-      @formations[p].flyers(),
-      after_if(p == position, (old self).formations[p].flyers(), stage),
-    )
-  }
-
-  @formations[position].run(stage)
-}
-
-inline fn Squadron.run(edit self, stage: Stage, start: Formations, end: Formations) {
+// Runs a stage on the formations from `start` up to `end`. The three functions below are the same
+// job in the shapes that the hot loops need.
+inline fn Squadron.run_on_range(edit self, stage: Stage, start: Formations, end: Formations) {
   claim every p in 0..most_formations {
     identical(
       @formations[p].flyers(),
@@ -340,7 +323,20 @@ inline fn Squadron.run(edit self, stage: Stage, start: Formations, end: Formatio
   for position in start..end { @formations[position].run(stage) }
 }
 
-inline fn Squadron.run_both(edit self, first: Stage, second: Stage, count: Formations) {
+// This has no loop, so a relay's whole turn is straight code, whose stages a core can overlap.
+inline fn Squadron.run_on_one(edit self, stage: Stage, position: Position) {
+  claim every p in 0..most_formations {
+    identical(
+      @formations[p].flyers(),
+      after_if(p == position, (old self).formations[p].flyers(), stage),
+    )
+  }
+
+  @formations[position].run(stage)
+}
+
+// Runs both on each of the first `count` formations in one pass, so that they share what it loads.
+inline fn Squadron.run_two_stages(edit self, first: Stage, second: Stage, count: Formations) {
   claim every p in 0..count {
     identical(
       @formations[p].flyers(),
@@ -352,4 +348,13 @@ inline fn Squadron.run_both(edit self, first: Stage, second: Stage, count: Forma
     @formations[position].run(first)
     @formations[position].run(second)
   }
+}
+
+// This takes `fly_few`'s local copies, whose number is known as the program is built.
+inline fn run_on_copies<count>(stage: Stage, edit few: [Formation; count]) {
+  claim every p in 0..count {
+    identical(few[p].flyers(), all_after((old few)[p].flyers(), stage))
+  }
+
+  for position in 0..count { few[position].run(stage) }
 }
