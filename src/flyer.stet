@@ -105,7 +105,8 @@ pub const stage_count = 7
 // comes.
 pub const early_stages = 2
 
-// Each stage's function returns just the values that it changes, and this says where they go.
+// Each stage's function returns just the values that it changes, so that a formation only has to
+// store those. This says where they go.
 pub spec fn Flyer.after(self, stage: Stage) -> Flyer {
   var now = @plane.motion, work = @work, ceiling = @ceiling
   match stage {
@@ -114,8 +115,10 @@ pub spec fn Flyer.after(self, stage: Stage) -> Flyer {
     :attack => (work.sine, work.cosine, work.attached) = find_attack(@plane.frame, now, work)
     :stall => work.attached = 1.0 / work.attached
     :coefficients => (work.lift, work.drag, work.moment) = find_coefficients(@plane.frame, work)
-    :forces => (now.pitch_rate, now.x, now.height, now.forward, now.up) =
-      apply_forces(@plane.frame, now, work)
+    :forces => {
+      Pushed { x, height, forward, up, pitch_rate } = apply_forces(@plane.frame, now, work)
+      now = Motion { ..now, x, height, forward, up, pitch_rate }
+    }
     :nose => (now.nose_x, now.nose_y) = turn_nose(now)
   }
 
@@ -173,13 +176,16 @@ pub inline fn find_coefficients(frame: Airframe<F32>, work: Workings<F32>) -> (F
   (lift, drag, moment)
 }
 
+// These are the parts of a motion that the forces change.
+pub data Pushed { x: F32, height: F32, forward: F32, up: F32, pitch_rate: F32 }
+
 // A plane that's down keeps its position and velocity. Its nose may go on turning, since that has
 // no part in its score.
 pub inline fn apply_forces(
   frame: Airframe<F32>,
   now: Motion<F32, u32>,
   work: Workings<F32>,
-) -> (F32, F32, F32, F32, F32) {
+) -> Pushed {
   push = frame.force_scale * work.speed * seconds
   turn = push * work.lift
   kept = 1.0 - push * work.drag - 0.5 * turn * turn
@@ -190,13 +196,13 @@ pub inline fn apply_forces(
   forward = if is_aloft { now.forward * kept - now.up * turn } else { now.forward }
   up = now.up * kept + now.forward * turn
   height = now.height + (up - 0.5 * gravity * seconds) * seconds
-  (
-    pitch_rate,
-    if is_aloft { now.x + forward * seconds } else { now.x },
-    if is_aloft { height } else { now.height },
+  Pushed {
+    x: if is_aloft { now.x + forward * seconds } else { now.x },
+    height: if is_aloft { height } else { now.height },
     forward,
-    if is_aloft { up - gravity * seconds } else { now.up },
-  )
+    up: if is_aloft { up - gravity * seconds } else { now.up },
+    pitch_rate,
+  }
 }
 
 pub inline fn turn_nose(now: Motion<F32, u32>) -> (F32, F32) {

@@ -3,7 +3,7 @@ import masks
 import ./airframe { Airframe }
 import ./design { Designs, Lane, lanes }
 import ./flight { Motion, Plane }
-import ./flyer { Flyer, Stage, Workings, stage_count }
+import ./flyer { Flyer, Pushed, Stage, Workings, stage_count }
 
 type Row = [F32; lanes]
 
@@ -64,7 +64,7 @@ inline fn Formation.run_lane(edit self, lane: Lane, stage: Stage) {
     :coefficients => (@work.lift[lane], @work.drag[lane], @work.moment[lane]) =
       flyer.find_coefficients(frame, work)
     :forces => {
-      (pitch_rate, x, height, forward, up) = flyer.apply_forces(frame, now, work)
+      Pushed { x, height, forward, up, pitch_rate } = flyer.apply_forces(frame, now, work)
       @motions.pitch_rate[lane] = pitch_rate
       (@motions.x[lane], @motions.height[lane]) = (x, height)
       (@motions.forward[lane], @motions.up[lane]) = (forward, up)
