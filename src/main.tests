@@ -1,4 +1,4 @@
-// These helpers run the real main on a simulated machine, for the tests in command/.
+// These helpers run the real main on a simulated machine, for the command_*.tests files.
 import clock { FakeClock }
 import server/scenarios { CommandResult, main_host, read_file, run_command }
 

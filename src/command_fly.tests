@@ -1,8 +1,8 @@
 // Flying a saved champion: matches, then mismatches, then files that are refused.
 import server/scenarios { CommandResult, run_command, write_file }
-import ../display
-import ../main { UpToThree, fly_output, old_file, paste, read_saved, verdict, with_tool }
-import ../pedigree { Pedigree }
+import ./display
+import ./main { UpToThree, fly_output, old_file, paste, read_saved, verdict, with_tool }
+import ./pedigree { Pedigree }
 
 test "a saved champion flies its recorded score" (seed: u64, more: u8) with scenarios {
   with_tool(() => {
@@ -67,7 +67,7 @@ test "fly doesn't vouch for a seed that it hasn't checked" with scenarios {
   })
 }
 
-const big_seed_output: [u8] = embed "../../test/big-seed.out"
+const big_seed_output: [u8] = embed "../test/big-seed.out"
 
 test "fly's command has every digit of the seed, and the file's own throws" with scenarios {
   with_tool(() => {
@@ -129,7 +129,7 @@ const seed_5_file = """
   }
   """
 
-const mismatch_output: [u8] = embed "../../test/mismatch.out"
+const mismatch_output: [u8] = embed "../test/mismatch.out"
 
 test "a record that's a millimetre out, or says that it blew up, is exposed" with scenarios {
   (distance, options, recorded) =

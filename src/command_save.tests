@@ -5,7 +5,7 @@ import server/scenarios {
   CommandResult, check_all_or_nothing, check_concurrent, main_host, read_file, run_command,
   start_command, write_file,
 }
-import ../main { fill_disk, old_file, with_tool }
+import ./main { fill_disk, old_file, with_tool }
 
 test "a save that can't work is refused before any breeding" with scenarios {
   with_tool(() => {

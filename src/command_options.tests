@@ -1,8 +1,8 @@
 // What the command line accepts, and what it refuses.
 import server/scenarios { run_command, write_file }
-import ../main { old_file, with_tool }
+import ./main { old_file, with_tool }
 
-const largest_seed_output: [u8] = embed "../../test/largest-seed.out"
+const largest_seed_output: [u8] = embed "../test/largest-seed.out"
 
 test "the smallest run and the largest seed work, and a larger seed is refused" with scenarios {
   with_tool(() => {

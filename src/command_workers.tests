@@ -1,6 +1,6 @@
 // How many workers are started, and that their number changes no output.
 import server/scenarios { run_command }
-import ../main { with_cores, with_tool }
+import ./main { with_cores, with_tool }
 
 test "the output is the same for any number of workers" with scenarios {
   with_tool(() => {
@@ -38,7 +38,7 @@ test "by default there's a worker for each core, but only one for every 32 fligh
   expect_workers(core_count, options, workers)
 }
 
-const many_workers_output: [u8] = embed "../../test/many-workers.out"
+const many_workers_output: [u8] = embed "../test/many-workers.out"
 
 test "asking for too many workers gets 1,024, and the same champion" with scenarios {
   set_time_limit(120s)

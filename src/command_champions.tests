@@ -1,6 +1,6 @@
 // Seeds breed the champions that they always have, with one throw or several.
 import server/scenarios { CommandResult, read_file, run_command }
-import ../main { fly_output, read_saved, seed_7_output, with_tool }
+import ./main { fly_output, read_saved, seed_7_output, with_tool }
 
 test "a seed still breeds the champion that it always has" with scenarios {
   with_tool(() => {
@@ -18,8 +18,8 @@ test "breeding with one throw is breeding without the option" with scenarios {
 }
 
 // These are promises to everyone who has shared a seed, like seed_7_output.
-const four_throws_output: [u8] = embed "../../test/seed-7-throws-4.out"
-const seventeen_throws_output: [u8] = embed "../../test/seed-2-throws-17.out"
+const four_throws_output: [u8] = embed "../test/seed-7-throws-4.out"
+const seventeen_throws_output: [u8] = embed "../test/seed-2-throws-17.out"
 
 test "a champion of several throws is bred, saved and flown again" with scenarios {
   with_tool(() => {
@@ -45,7 +45,7 @@ test "throws that don't fill whole vectors breed the champion that they should" 
   })
 }
 
-const most_throws_output: [u8] = embed "../../test/seed-0-throws-256.out"
+const most_throws_output: [u8] = embed "../test/seed-0-throws-256.out"
 
 test "a champion of the most throws is bred, and flown again in as many" with scenarios {
   set_time_limit(120s)

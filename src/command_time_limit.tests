@@ -1,12 +1,12 @@
 // Breeding with --time-limit.
 import server/scenarios { CommandResult, read_file, run_command, start_command }
-import ../main {
+import ./main {
   UpToThree, fill_disk, fly_output, paste, read_saved, seed_7_output, with_slow_tool, with_tool,
 }
-import ../pedigree { Pedigree }
+import ./pedigree { Pedigree }
 
-const seed_3_output: [u8] = embed "../../test/seed-3.out"
-const seed_11_output: [u8] = embed "../../test/seed-11-throws-4.out"
+const seed_3_output: [u8] = embed "../test/seed-3.out"
+const seed_11_output: [u8] = embed "../test/seed-11-throws-4.out"
 
 test "a time limit that isn't reached changes nothing" with scenarios {
   with_tool(() => {
