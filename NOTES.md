@@ -59,9 +59,9 @@ Files:
 - Looking ahead at `--save` also refuses a read-only file, a link that can't be followed and a name
   that can't be a file's, such as "new/". It lets a full, busy or failing disk pass, since that may
   be over by the end, and it doesn't open a pipe or a device.
-- Lost output doesn't stop a save. If the output's reader leaves, as `head` does, `breed --save`
-  finishes, saves and exits with 141, while a plain `breed` exits with 141 at its next line. Output
-  that's lost another way, as on a full disk, exits with 101. A failed save's 3 comes before either.
+- Lost output doesn't stop a save. If the output's reader leaves, `breed --save` finishes and saves
+  before it exits, while a plain `breed` exits at its next line. A failed save's exit code comes
+  before lost output's.
 - A file only has "throws" if there were several, and one without it means 1. A distance of null
   means that a throw blew up.
 - `fly` refuses a file that's over 1 MB, lacks any other member, has "throws" out of range or null,
