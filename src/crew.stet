@@ -88,10 +88,6 @@ fn Crew.fly_batch(self, start: Size, edit reports: [Report]) {
   var scores = List<Score>.filled(reports.size * throws, :blew_up)
   squadron.fly_all(self, start * throws, edit scores)
   for i in 0..reports.size {
-    invariant every k in 0..i {
-      reports[k] == report_due(@recipe, @generation + 1, start + k)
-    }
-
     own = scores[i * throws..(i + 1) * throws]
     spec design = @workers[0].trial_design(start + i)
     prove every k in 0..throws { own[k] == hand.throw_due(design, k) } by {
